@@ -1,0 +1,30 @@
+const rule = PauseRule { length: 3, quiet_level: 10 }
+
+// Searches samples of which the first few have already left the ring.
+fn search(samples: [i16], written: Size = 0) -> Size? {
+  var sound = Ring.new(20, i16(0))
+  sound.push(samples)
+  sound.drop_before(written)
+  rule.latest_end(sound)
+}
+
+test "the latest pause wins" { expect search([0, 0, 0, 99, 0, 0, 0, 0, 99, 99]) == 8 }
+test "a gap between words is too short" { expect search([0, 0, 0, 99, 0, 0, 99]) == 3 }
+
+test "silence only counts once speech follows it" {
+  expect search([0, 0, 0, 99, 0, 0, 0, 0]) == 3
+  expect search([99, 0, 0, 0, 0]) is none
+  expect search([]) is none
+}
+
+test "the start of the lesson isn't a pause" { expect search([99, 99]) is none }
+
+test "a pause qualifies while its required length is held" {
+  expect search([0, 0, 0, 0, 99], written: 1) == 4
+  expect search([0, 0, 0, 0, 99], written: 2) is none
+}
+
+test "the quiet level is inclusive, on both sides of zero" {
+  expect search([10, -10, 10, each(11, -11, -32_768, 32_767)]) == 3
+  expect search([10, each(11, -11), 10, 99]) is none
+}
