@@ -5,6 +5,7 @@
 // `write` function and then forgotten, so nothing here can reach it again.
 import ./document { Document, Edit }
 import ./keystrokes { Keystroke, Keystrokes }
+import ./pauses { PauseRule }
 import ./ring { Ring }
 
 // A lesson is a series of these. An edit happens after all the sound that comes before it.
@@ -17,6 +18,9 @@ pub data Capacity {
   text: Size = document.max_chars,
   letters: Size = 2 * document.max_chars,  // This is enough to replace the longest text.
 } where samples > 0 and keystrokes > 0 and letters >= text > 0
+
+// What a retake took back: everything from `instant` on.
+pub data Cut { instant: Size, samples: Size, edits: Size }
 
 pub type Recorder { sound: Ring<i16>, keystrokes: Keystrokes, pub readonly text: Document }
 
@@ -45,6 +49,26 @@ pub fn Recorder.change_text<E>(edit self, change: Edit, write: fn(Piece) fails E
   while not @keystrokes.has_room_for(keystroke) { @drain_keystroke(write) }
   @keystrokes.push(keystroke)
   @text.apply(change)
+}
+
+// Cuts sound and text back to the latest pause. Returns none if no pause is held.
+pub fn Recorder.retake(edit self, rule: PauseRule) -> Cut? {
+  instant = try rule.latest_end(@sound)
+  samples = @now() - instant
+  edits_before = @keystrokes.end()
+  while not @keystrokes.is_empty() and @keystrokes.instant(@keystrokes.end() - 1) >= instant {
+    @undo_keystroke()
+  }
+
+  @sound.drop_from(instant)
+  Cut { instant, samples, edits: edits_before - @keystrokes.end() }
+}
+
+fn Recorder.undo_keystroke(edit self) {
+  require not @keystrokes.is_empty()
+
+  @text.apply(@keystrokes.get(@keystrokes.end() - 1).backward())
+  @keystrokes.drop_newest()
 }
 
 // Writes all that's still held.

@@ -1,4 +1,7 @@
+import random
 import ./helpers { Item, insert, items_of }
+
+const rule = PauseRule { length: 2, quiet_level: 9 }
 
 // A recorder, and all that it has written.
 type Rig { recorder: Recorder, written: List<Item> = [] }
@@ -44,4 +47,159 @@ test "when the letters overflow, the sound before the oldest edit drains with it
   rig.change_text(:delete(0, 3))
   expect rig.written == [:sample(1), :change(insert(0, "função"))]
   expect rig.recorder.text.text() == "ção"
+}
+
+test "a retake keeps what was typed during the pause, and reverses the rest" {
+  var rig = Rig.new(10)
+  rig.hear([50, 1])
+  rig.change_text(insert(0, "ação"))
+  rig.hear([2])
+  rig.change_text(:delete(1, 2))  // This is at the very instant of the cut.
+  rig.hear([60, 70])
+  rig.change_text(insert(0, "x"))
+  expect rig.recorder.retake(rule) == Cut { instant: 3, samples: 2, edits: 2 }
+  expect rig.recorder.text.text() == "ação"
+  rig.finish()
+  expect rig.written == [:sample(50), :sample(1), :change(insert(0, "ação")), :sample(2)]
+}
+
+test "each further retake goes back one more pause" {
+  var rig = Rig.new(10)
+  rig.hear([0, 0, 50, 0, 0, 60])
+  expect rig.recorder.retake(rule) == Cut { instant: 5, samples: 1, edits: 0 }
+  expect rig.recorder.retake(rule) == Cut { instant: 2, samples: 3, edits: 0 }
+  expect rig.recorder.retake(rule) is none
+}
+
+test "a second try can be taken back to the same pause" {
+  var rig = Rig.new(10)
+  rig.hear([0, 0])
+  for _ in 0..3 {
+    rig.hear([50, 60])
+    expect rig.recorder.retake(rule) == Cut { instant: 2, samples: 2, edits: 0 }
+  }
+}
+
+test "a retake is refused once an edit after the pause has drained early" {
+  var rig = Rig.new(10)
+  rig.hear([0, 0])
+  for _ in 0..4 { rig.change_text(insert(0, "a")) }
+  rig.hear([50])
+  expect rig.recorder.retake(rule) is none
+  expect rig.recorder.text.text() == "aaaa"
+}
+
+// The model keeps the whole lesson in one list, of which the first `written` items are on disk. It
+// never reverses an edit: a retake shortens the list, and the text is replayed from the start.
+type Model { lesson: List<Item> = [], written: Int = 0 }
+
+fn Model.text(self) -> List<Char> {
+  var text = List<Char>()
+  for item in @lesson {
+    if item is :change(:insert(at, chars)) { text = text[..at].list() + chars + text[at..].list() }
+    if item is :change(:delete(at, count)) { text.remove_range(at, at + count) }
+  }
+
+  text
+}
+
+fn count_samples(items: [Item]) -> Int { items.count(item => item is :sample(_)) }
+fn count_edits(items: [Item]) -> Int { items.size - count_samples(items) }
+
+fn count_letters(items: [Item]) -> Int {
+  items.sum(item => match item {
+    :sample(_) => 0
+    :change(:insert(_, chars)) => chars.size
+    :change(:delete(_, count)) => Int(count)
+  })
+}
+
+fn Model.add(edit self, item: Item, window: Int) {
+  @lesson.push(item)
+  loop {
+    held = @lesson[@written..]
+    if count_samples(held) <= window and count_edits(held) <= 3 and count_letters(held) <= 8 {
+      return
+    }
+
+    @written += 1
+  }
+}
+
+fn Model.retake(edit self) -> Cut? {
+  var samples = List<(Int, i16)>()
+  for index in @written..@lesson.size {
+    if @lesson[index] is :sample(sample) { samples.push((index, sample)) }
+  }
+
+  for i in reverse 2..samples.size {
+    if samples[i].1 > 9 and samples[i - 1].1 <= 9 and samples[i - 2].1 <= 9 {
+      removed = @lesson.split_off(samples[i - 1].0 + 1)
+      return Cut {
+        instant: count_samples(@lesson),
+        samples: count_samples(removed),
+        edits: count_edits(removed),
+      }
+    }
+  }
+
+  none
+}
+
+type Step = hear(List<Bool>) | pause | speak | type_in(u8, u8) | erase(u8, u8) | retake
+type Window = Int where 1 <= it <= 12
+
+// Every sample and letter depends on its step, so that one in the wrong place is noticed.
+fn check_against_model(window: Window, steps: [Step]) {
+  var rig = Rig.new(window), model = Model {}
+  for number, step in steps {
+    var is_loud = List<Bool>(), change: Edit? = none
+    size = model.text().size
+    match step {
+      :hear(pattern) => is_loud = pattern
+      :pause => is_loud = [false, false]
+      :speak => is_loud = [true]
+      :type_in(at, count) => change = :insert(
+        Int(at) % (size + 1),
+        List.filled_by(Int(count) % (7 - size), i => Char(u8('a' + (number + i) % 26))),
+      )
+      :erase(at, count) => {
+        from = Int(at) % (size + 1)
+        change = :delete(from, Int(count) % (size - from + 1))
+      }
+      :retake => expect rig.recorder.retake(rule) == model.retake()
+    }
+
+    samples = List.filled_by(is_loud.size, i => i16((number + i) % 10 + 10 * Int(is_loud[i])))
+    rig.hear(samples)
+    for sample in samples { model.add(:sample(sample), window) }
+    if change is some(made) {
+      rig.change_text(made)
+      model.add(:change(made), window)
+    }
+
+    expect rig.written == model.lesson[..model.written]
+    expect rig.recorder.text.text().char_list() == model.text()
+  }
+
+  rig.finish()
+  expect rig.written == model.lesson
+}
+
+test "a recorder agrees with a model that keeps everything" (window: Window, steps: List<Step>) {
+  check_against_model(window, steps)
+}
+
+test "they also agree in long sessions, in which every ring wraps many times" {
+  var rng = random.new(each(0..20))
+  steps = List.filled_by(400, _ => match rng.below(7) {
+    0 => Step.pause
+    1 | 2 => :speak
+    3 => :type_in(u8(rng.below(256)), u8(rng.below(256)))
+    4 => :erase(u8(rng.below(256)), u8(rng.below(256)))
+    5 => :hear(List.filled_by(rng.below(6), _ => rng.below(2) == 0))
+    else => :retake
+  })
+
+  check_against_model(each(5, 12), steps)
 }
