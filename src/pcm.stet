@@ -2,6 +2,11 @@
 
 pub type Rate = Int where 1 <= it <= 384_000
 
+// Returns how many samples it takes to fill the duration.
+pub fn samples_in(duration: Duration, rate: Rate) -> Int {
+  duration.micros().mul_div(rate, 1_000_000, :up) else panic("a sample lasts over a microsecond")
+}
+
 pub fn decode(bytes: [u8]) -> List<i16> {
   require bytes.size % 2 == 0
 
@@ -15,6 +20,7 @@ pub fn encode(samples: [i16], edit out: List<u8>) {
   for i, sample in samples { added.store_le16(2 * i, u16.wrap(sample)) }
 }
 
+expect samples_in(300ms, 48_000) == 14_400 and samples_in(1ms, 44_100) == 45
 expect decode([1, 2, 0xfe, 0xff]) == [0x0201, -2]
 
 test "decoding undoes encoding" (samples: List<i16>) {

@@ -1,0 +1,120 @@
+// Reads a session: what the microphone, the editor and the retake button did, in order, with a line
+// for each event. README.md lists the lines.
+import io
+import json
+import tasks
+import time
+import ./document { Edit }
+import ./pcm { Rate }
+
+// This has room for an insert of the longest text, even with each character as two \u escapes.
+const max_line_bytes = 16 * document.max_chars
+
+const simulated_block = 4096
+const voice_pitch = 200
+const voice_level = 8000
+
+pub type Event = sound([i16]) | change(Edit) | retake
+
+pub table BadLine | message: Str {
+  unknown_event   | "expected samples, pcm, speech, silence, insert, delete or retake"
+  bad_samples     | "expected whole numbers from -32768 to 32767"
+  bad_pcm         | "expected a count of samples, as in: pcm 480"
+  short_pcm       | "the input ends before the last of these samples"
+  bad_duration    | "expected a duration, such as 1.5s or 300ms"
+  bad_insert      | "expected a position and a JSON string, as in: insert 0 \"oi\""
+  bad_delete      | "expected a position and a count, as in: delete 0 2"
+  bad_retake      | "expected nothing after retake"
+  too_long        | "the line is longer than 16 MiB"
+}
+
+// `line` is the number of the line that's being handled. The raw bytes after `pcm` aren't lines.
+pub type Session { input: io.Reader, rate: Rate, pub readonly line: Size = 0 }
+
+pub fn Session.new(take input: io.Reader, rate: Rate) -> Session { Session { input, rate } }
+
+// Visits each event as soon as it has arrived. A long sound comes as several events.
+pub fn Session.each_event<E>(edit self, visit: fn(Event) fails E) {
+  while @next_line() is some(line) {
+    text = line.trim()
+    if text.is_empty() or text.starts_with("#") { continue }
+    (word, rest) = split_word(text)
+    match word {
+      "samples" => visit(:sound(parse_samples(rest)))
+      "pcm" => @each_raw_block(parse_count(rest) else fail BadLine.bad_pcm, visit)
+      "speech" => @simulate_sound(rest, voice_level, visit)
+      "silence" => @simulate_sound(rest, 0, visit)
+      "insert" => visit(:change(parse_insert(rest) else fail BadLine.bad_insert))
+      "delete" => visit(:change(parse_delete(rest) else fail BadLine.bad_delete))
+      "retake" => if rest.is_empty() { visit(:retake) } else { fail BadLine.bad_retake }
+      else => fail BadLine.unknown_event
+    }
+  }
+}
+
+fn Session.next_line(edit self) -> List<u8>? {
+  @line += 1
+  @input.read_line(max_line_bytes) catch io.Error { reason: :too_large, .. } {
+    fail BadLine.too_long
+  }
+}
+
+fn Session.each_raw_block<E>(edit self, count: Size, visit: fn(Event) fails E) {
+  var left = count
+  while left > 0 {
+    arrived = min(@input.fill(2) / 2, left)
+    if arrived == 0 { fail BadLine.short_pcm }
+    visit(:sound(pcm.decode(@input.buffered()[..2 * arrived])))
+    @input.skip(2 * arrived)
+    left -= arrived
+  }
+}
+
+// Makes a square wave. It's never near zero, so a pause ends exactly where the session says.
+fn Session.simulate_sound<E>(self, duration: [u8], level: i16, visit: fn(Event) fails E) {
+  count = parse_length(duration, @rate) else fail BadLine.bad_duration
+  half_period = @rate.ceil_div(2 * voice_pitch)
+  block = List.filled_by(
+    min(count, simulated_block.round_up(2 * half_period)),
+    i => if i / half_period % 2 == 0 { level } else { -level },
+  )
+
+  var left = count
+  while left > 0 {
+    // One line can stand for hours, so this is where a stop has to be noticed.
+    if not tasks.yield_now() { fail io.Error { path: @input.name, reason: :canceled } }
+    samples = block.first_items(left)
+    visit(:sound(samples))
+    left -= samples.size
+  }
+}
+
+fn split_word(text: [u8]) -> ([u8], [u8]) {
+  end = text.find_where(byte => byte.is_space()) else text.size
+  (text[..end], text[end..].trim_start())
+}
+
+fn parse_count(digits: [u8]) -> Size? { Size.of(try digits.parse_digits(10)) }
+
+fn parse_samples(text: [u8]) -> List<i16> {
+  text.words().map(word => {
+    number = word.to_int() else fail BadLine.bad_samples
+    i16.of(number) else fail BadLine.bad_samples
+  })
+}
+
+fn parse_length(text: [u8], rate: Rate) -> Int? {
+  duration = try time.parse_duration(try text.utf8())
+  if duration < 0s { none } else { pcm.samples_in(duration, rate) }
+}
+
+fn parse_insert(text: [u8]) -> Edit? {
+  (at, quoted) = split_word(text)
+  inserted = json.decode_strict<Text>(quoted) catch _ { return none }
+  :insert(try parse_count(at), inserted.char_list())
+}
+
+fn parse_delete(text: [u8]) -> Edit? {
+  (at, count) = split_word(text)
+  :delete(try parse_count(at), try parse_count(count))
+}
