@@ -3,8 +3,10 @@ import cli
 import io
 import system
 import ./document { BadEdit }
+import ./lesson { BadLesson }
 import ./pauses { Level, PauseRule }
 import ./pcm { Rate }
+import ./playback { Unplayable }
 import ./recording { Recording }
 import ./session { BadLine, Session }
 
@@ -14,6 +16,8 @@ const file_trouble = 2
 // Records a coding lesson, and lets you take back a stumble before it reaches the file.
 type Command =
   | record(folder: cli.File, session: cli.File?, Record)  // record a session into a new folder
+  | text(lesson: cli.File, Replay)  // replay a lesson's edits, and print the text
+  | wav(lesson: cli.File)  // print a lesson's sound as a WAV file
 
 data Record {
   rate: Rate = 48_000,         // samples a second
@@ -21,10 +25,16 @@ data Record {
   quiet_level: Level = 1000,   // the loudest sample that counts as quiet
 }
 
+data Replay {
+  at: LessonTime?,  // stop at this time in the lesson
+}
+
+type LessonTime = Duration where it >= 0s, "can't be negative"
 type PauseLength = Duration where 0s < it < recording.held_time, "must be between 0s and 1m"
 
 Command is cli.Cli
 Record is cli.Cli
+Replay is cli.Cli
 
 fn record(folder: Path, input: Path?, options: Record) -> u8 {
   rule = PauseRule {
@@ -65,11 +75,21 @@ fn report(exit_code: u8, message: Str) -> u8 {
 
 fn run(command: Command) -> u8 {
   match command {
-    :record(folder, input, options) => record(folder.path(), input?.path(), options)
+    :record(folder, input, options) => return record(folder.path(), input?.path(), options)
+    :text(file, options) => playback.write_text(io.open(file.path()), options.at, io.write_stdout)
+    :wav(file) => playback.write_wav(io.open(file.path()), io.write_stdout)
   }
+
+  0
 }
 
 fn main() -> u8 {
   command = cli.read<Command>("retake") catch e { return cli.report(e) }
-  run(command) catch e { report(file_trouble, "{e}") }
+  run(command) catch e {
+    match e {
+      BadLesson(fault) => report(bad_input, "{fault}")
+      Unplayable(problem) => report(bad_input, problem.message)
+      io.Error(cause) => report(file_trouble, "{cause}")
+    }
+  }
 }

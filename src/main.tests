@@ -1,5 +1,7 @@
 // These tests run the real main on a simulated machine.
-import server/scenarios { CommandResult, read_file, read_file_bytes, run_command, write_file }
+import server/scenarios {
+  CommandResult, read_file, read_file_bytes, run_command, start_command, write_file,
+}
 
 const stumble = """
   speech 2s
@@ -109,5 +111,52 @@ test "a missing session creates no lesson" with scenarios {
     expect run_command("record out nothing")
       == CommandResult { exit_code: 2, stderr: "retake: \"nothing\": no such file or folder\n" }
     expect read_file("out/lesson.rec") is none
+  })
+}
+
+test "replaying gives the final text, or the text at a time" with scenarios {
+  with_tool(() => {
+    expect record_into("out", stumble).exit_code == 0
+    expect run_command("text out/lesson.rec")
+      == CommandResult { stdout: "def função():\n    print(1)\n" }
+    expect run_command("text out/lesson.rec --at 1.99s") == CommandResult {}
+    expect run_command("text out/lesson.rec --at 2s") == CommandResult { stdout: "def função():\n" }
+  })
+}
+
+test "the sound comes out as a WAV file" with scenarios {
+  with_tool(() => {
+    expect record_into("out", "samples 1 2\ninsert 0 \"a\"\nsamples 3").exit_code == 0
+    expected = concat([
+      "RIFF",
+      [42, 0, 0, 0],
+      "WAVEfmt ",
+      [16, 0, 0, 0, 1, 0, 1, 0, 100, 0, 0, 0, 200, 0, 0, 0, 2, 0, 16, 0],
+      "data",
+      [6, 0, 0, 0, 1, 0, 2, 0, 3, 0],
+    ])
+
+    process = start_command("wav out/lesson.rec")
+    expect process.wait_for_exit(1m) == 0 and process.stdout_bytes() == expected
+  })
+}
+
+test "an unfinished lesson plays as far as it goes, and is reported" with scenarios {
+  with_tool(() => {
+    expect record_into("out", "samples 1\ninsert 0 \"a\"\nsamples 2\ninsert 1 \"b\"").exit_code == 0
+    write_file("torn", (read_file_bytes("out/lesson.rec") else [])[..50])
+    message = "retake: the lesson is unfinished, and stops at byte 47\n"
+    expect run_command("text torn") == CommandResult { exit_code: 1, stdout: "a", stderr: message }
+
+    process = start_command("wav torn")
+    expect process.wait_for_exit(1m) == 1 and process.stderr() == message
+    expect process.stdout_bytes()[40..] == [2, 0, 0, 0, 1, 0]
+  })
+}
+
+test "another kind of file isn't played" with scenarios {
+  with_tool(() => {
+    expect run_command("{each("text", "wav")} stumble")
+      == CommandResult { exit_code: 1, stderr: "retake: this isn't a lesson file\n" }
   })
 }
