@@ -66,8 +66,8 @@ pub fn Writer.save(edit self) {
   @sync()
 }
 
-// Marks the lesson as complete.
-pub fn Writer.finish(take self) {
+// Marks the lesson as complete. Nothing may be added after this.
+pub fn Writer.finish(edit self) {
   @close_sound()
   put_record(edit @block, 'E', [])
   @save()

@@ -1,7 +1,9 @@
 // The command line, and the exit codes.
 import cli
 import io
+import sockets
 import system
+import tasks
 import ./document { BadEdit }
 import ./lesson { BadLesson }
 import ./pauses { Level, PauseRule }
@@ -12,6 +14,9 @@ import ./session { BadLine, Session }
 
 const bad_input = 1
 const file_trouble = 2
+
+// How long saving may take after Ctrl-C.
+const time_to_save = 1m
 
 // Records a coding lesson, and lets you take back a stumble before it reaches the file.
 type Command =
@@ -44,8 +49,15 @@ fn record(folder: Path, input: Path?, options: Record) -> u8 {
 
   var events = Session.new(io.reader_or_stdin(input), options.rate)
   var running = Recording.start(folder, options.rate, rule)
-  exit_code = feed(edit events, edit running)
-  io.print_error(running.finish())
+
+  // A signal stops the reading, but never a write, so the last minute is still saved.
+  (exit_code, received) = sockets.until_signal([:int, :term, :hup], time_to_save, () => {
+    code = feed(edit events, edit running)
+    tasks.uncanceled(forever, () => io.print_error(running.finish()))
+    code
+  })
+
+  if received is some(signal) { Signals.exit_with_signal(signal) }
   exit_code
 }
 
@@ -56,12 +68,14 @@ type Unwritable { cause: io.Error }
 // so this only fails if the lesson can't be written.
 fn feed(edit events: Session, edit running: Recording) -> u8 {
   events.each_event(event => {
-    running.handle(event) catch io.Error(cause) { fail Unwritable { cause } }
+    tasks.uncanceled(forever, () => running.handle(event)) catch io.Error(cause) {
+      fail Unwritable { cause }
+    }
   }) catch e {
     return match e {
       BadLine(problem) => report(bad_input, "line {events.line}: {problem.message}")
       BadEdit(problem) => report(bad_input, "line {events.line}: {problem.message}")
-      io.Error(cause) => report(file_trouble, "{cause}")
+      io.Error(cause) => if tasks.is_canceled() { 0 } else { report(file_trouble, "{cause}") }
       Unwritable(failure) => fail failure.cause
     }
   }

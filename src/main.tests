@@ -1,6 +1,7 @@
 // These tests run the real main on a simulated machine.
 import server/scenarios {
-  CommandResult, read_file, read_file_bytes, run_command, start_command, write_file,
+  becomes_true, check_concurrent, set_disk_fault, wait, CommandResult, read_file, read_file_bytes,
+  run_command, start_command, write_file,
 }
 
 const stumble = """
@@ -158,5 +159,84 @@ test "another kind of file isn't played" with scenarios {
   with_tool(() => {
     expect run_command("{each("text", "wav")} stumble")
       == CommandResult { exit_code: 1, stderr: "retake: this isn't a lesson file\n" }
+  })
+}
+
+test "a signal ends the session, and the held minute is saved" with scenarios {
+  with_tool(() => {
+    expect record_into("whole", stumble).exit_code == 0
+    process = start_command("record out --rate 100")
+    process.type_text("{stumble}\n")
+    wait(1s)
+    process.signal(each(:int, :term, :hup))
+    expect process.wait_for_exit(1m) is not none
+    expect process.stderr().lines()[1..] == ["saved 0:03.500 with 1 cut"]
+    for name in ["lesson.rec", "cuts.csv", "final.txt"] {
+      expect read_file_bytes("out/{name}") == read_file_bytes("whole/{name}")
+    }
+  })
+}
+
+fn lesson_in(folder: Str) -> List<u8> { read_file_bytes("{folder}/lesson.rec") else [] }
+
+test "old material drains during the session, and a retake leaves it alone" with scenarios {
+  with_tool(() => {
+    process = start_command("record out --rate 1000")
+    process.type_text("insert 0 \"oi\"\nspeech 90s\nsilence 1s\nspeech 9s\ndelete 0 1\n")
+    expect becomes_true(1m, () => lesson_in("out").size > 60_000)
+    before = lesson_in("out")
+    expect run_command("text out/lesson.rec").stdout == "oi"
+
+    process.type_text("retake\n")
+    process.close_input()
+    expect process.wait_for_exit(1m) == 0 and process.stderr().contains("took back 0:09.000")
+    expect lesson_in("out").starts_with(before)
+  })
+}
+
+test "of two recorders in one folder, one records and the other is refused" with scenarios {
+  with_tool(() => {
+    command = "record out stumble --rate 100"
+    check_concurrent(command, command, reads: ["text out/lesson.rec"])
+  })
+}
+
+test "a full disk is reported" with scenarios {
+  with_tool(() => {
+    process = start_command("record out --rate 100")
+    wait(1s)
+    set_disk_fault(:full)
+    process.type_text("speech 1s\n")
+    process.close_input()
+    expect process.wait_for_exit(1m) == 2
+    expect process.stderr() == "retake: \"out/lesson.rec\": the disk is full\n"
+  })
+}
+
+// Returns a session whose lesson has this many samples, at a thousand a second.
+fn session_of(samples: Int) -> Text {
+  if samples == 0 { return "" }
+  "samples 0 0 9000\ninsert 0 \"x\"\nretake\ninsert 0 \"a\"\nspeech {samples - 2}ms\n"
+}
+
+test "whatever fails, a lesson is complete, or plays its start and says so" with scenarios {
+  with_tool(() => {
+    options = "--rate 1000 --pause 2ms"
+    result = simulate(() => run_command("record out {options}", input: session_of(100_000)))
+    scenarios.power_loss()
+    replayed = run_command("text out/lesson.rec")
+    expect "a".starts_with(replayed.stdout)
+    if result.exit_code != 0 and replayed.exit_code != 0 { return }
+
+    // SIGTERM or an unreadable input ends the session early, and the lesson is complete up to
+    // there.
+    player = start_command("wav out/lesson.rec")
+    expect player.wait_for_exit(1m) == 0
+    samples = (player.stdout_bytes().size - 44) / 2
+    expect samples == 100_000 or result.exit_code == 143 or result.stderr.contains("standard input")
+    expect run_command("record expected {options}", input: session_of(samples)).exit_code == 0
+    for name in ["lesson.rec", "cuts.csv", "final.txt"] {
+      expect read_file_bytes("out/{name}") == read_file_bytes("expected/{name}")
+    }
   })
 }

@@ -73,14 +73,14 @@ fn Recording.describe(self, cut: Cut) -> Text {
 
 // Drains the last minute, and returns a summary. The lesson is saved first, since it matters most,
 // and gets its end mark last, so that the mark vouches for all three files.
-pub fn Recording.finish(take self) -> Text {
+pub fn Recording.finish(edit self) -> Text {
   summary = "saved {@timestamp(@recorder.now())} with {@cut_count.with_noun("cut", "cuts")}"
   @recorder.finish(piece => @lesson.add(piece))
   @lesson.save()
   @final_text.add(@recorder.text.text())
   @final_text.sync()
   @cuts.sync()
-  (take @lesson).finish()
+  @lesson.finish()
   summary
 }
 
