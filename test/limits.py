@@ -1,0 +1,115 @@
+#!/usr/bin/env python3
+"""Runs the built program, $PROGRAM, on long sessions and on the largest input that it allows."""
+import hashlib
+import json
+import os
+import pathlib
+import random
+import shutil
+import signal
+import subprocess
+import wave
+
+PROGRAM = os.environ["PROGRAM"]
+RATE = 48_000
+MAX_CHARS = 1 << 20
+
+
+def record(folder, pieces, *options):
+    """Returns the exit code, the messages and the peak memory in kilobytes."""
+    with open("messages", "w+") as messages:
+        command = [PROGRAM, "record", folder, *options]
+        process = subprocess.Popen(command, stdin=subprocess.PIPE, stderr=messages, bufsize=0)
+        try:
+            for piece in pieces:
+                process.stdin.write(piece)
+        except BrokenPipeError:
+            pass  # It has refused a line, which its exit code shows.
+        process.stdin.close()
+        _, status, usage = os.wait4(process.pid, 0)
+        messages.seek(0)
+        return os.waitstatus_to_exitcode(status), messages.read(), usage.ru_maxrss
+
+
+def check_text(folder, expected):
+    assert pathlib.Path(folder, "final.txt").read_bytes() == expected.encode()
+    assert subprocess.check_output([PROGRAM, "text", f"{folder}/lesson.rec"]) == expected.encode()
+
+
+def raw(samples):
+    return b"pcm %d\n" % (len(samples) // 2) + samples
+
+
+def insert(at, text):
+    return f"insert {at} {json.dumps(text)}\n".encode()
+
+
+def check_lesson(minutes):
+    """Teaches with a stumble in every minute. Returns the peak memory."""
+    kept_sound = hashlib.sha256()
+    rng = random.Random(minutes)
+    quiet = bytes(2 * RATE)
+
+    def speech():
+        return b"\x00\x40" + rng.randbytes(2 * RATE - 2)
+
+    def session():
+        for minute in range(minutes):
+            for _ in range(57):
+                second = speech()
+                kept_sound.update(second)
+                # This churn takes the rings of edits and letters all the way round within minutes.
+                yield raw(second) + (insert(0, "ç" * 20) + b"delete 0 20\n") * 200
+            kept_sound.update(quiet)
+            yield insert(0, f"lição {minute}\n") + raw(quiet)
+            yield raw(speech()) + b"delete 0 5\n" + insert(0, "erro") + raw(quiet) + b"retake\n"
+
+    code, messages, peak = record("long", session())
+    assert code == 0, messages
+    check_text("long", "".join(f"lição {minute}\n" for minute in reversed(range(minutes))))
+    cuts = pathlib.Path("long/cuts.csv").read_text().splitlines()[1:]
+    assert [cut.split(",")[2:] for cut in cuts] == [
+        [str(58 * RATE * (minute + 1)), str(2 * RATE), "2"] for minute in range(minutes)
+    ]
+
+    saved_sound = hashlib.sha256()
+    with subprocess.Popen([PROGRAM, "wav", "long/lesson.rec"], stdout=subprocess.PIPE) as player:
+        sound = wave.open(player.stdout)
+        assert (sound.getframerate(), sound.getnframes()) == (RATE, 58 * RATE * minutes)
+        while frames := sound.readframes(RATE):
+            saved_sound.update(frames)
+    assert player.returncode == 0 and saved_sound.digest() == kept_sound.digest()
+    shutil.rmtree("long")
+    return peak
+
+
+def check_largest_input():
+    longest = "🐍" * MAX_CHARS
+    replace_all = b"delete 0 %d\n" % MAX_CHARS + insert(0, "a" * MAX_CHARS)
+    session = [insert(0, longest), b"silence 1s\nspeech 59s\n", replace_all, b"retake\n", insert(0, "!")]
+    code, messages, _ = record("largest", session, "--rate", "384000")
+    assert code == 1 and "line 7: the text would be longer" in messages, messages
+    check_text("largest", longest)
+
+    code, messages, _ = record("wide", [b"samples" + b" 0" * (8 * MAX_CHARS - 4) + b"\n"])
+    assert code == 0, messages
+    code, messages, _ = record("too wide", [b"samples" + b" 0" * (8 * MAX_CHARS) + b"\n"])
+    assert code == 1 and "line 1: the line is longer" in messages, messages
+
+
+def check_stop():
+    command = [PROGRAM, "record", "stopped"]
+    with subprocess.Popen(command, stdin=subprocess.PIPE, stderr=subprocess.PIPE) as process:
+        process.stdin.write(insert(0, "olá") + b"speech 5s\nretake\n")
+        process.stdin.flush()
+        assert b"refused" in process.stderr.readline()
+        process.terminate()
+        assert process.wait() == -signal.SIGTERM
+    check_text("stopped", "olá")
+
+
+ten_minutes, hour = check_lesson(10), check_lesson(60)
+assert hour <= ten_minutes + 1024, f"memory grew from {ten_minutes} KB to {hour} KB"
+check_largest_input()
+check_stop()
+print(f"peak memory: {ten_minutes} KB for ten minutes, and {hour} KB for an hour")
