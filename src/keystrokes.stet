@@ -11,11 +11,27 @@ pub data Keystroke { instant: Size, kind: Kind, at: Size, chars: List<Char> }
 // Describes an edit that's about to be made to the text.
 pub fn Keystroke.of(take change: Edit, text: Document, instant: Size) -> Keystroke {
   require text.refusal(change) is none
+  claim result.instant == instant and result.forward() == old change
+  claim result.applied_to(text.chars()) == document.edited(text.chars(), old change)
+  claim result.fits(text.chars())
 
   match take change {
     :insert(at, chars) => Keystroke { instant, kind: :typed, at, chars }
     :delete(at, count) => Keystroke { instant, kind: :erased, at, chars: text.excerpt(at, count) }
   }
+}
+
+// Whether it can be made to this text, and its characters are the ones that it would erase there.
+pub spec fn Keystroke.fits(self, text: [Char]) -> Bool {
+  if @kind is :typed { return @at <= text.size }
+  @at + @chars.size <= text.size and text[@at..@at + @chars.size] == @chars
+}
+
+pub spec fn Keystroke.applied_to(self, text: [Char]) -> [Char] {
+  document.edited(
+    text,
+    if @kind is :typed { :insert(@at, @chars) } else { :delete(@at, @chars.size) },
+  )
 }
 
 pub fn Keystroke.forward(self) -> Edit {
@@ -26,14 +42,52 @@ pub fn Keystroke.backward(self) -> Edit {
   if @kind is :typed { :delete(@at, @chars.size) } else { :insert(@at, @chars) }
 }
 
+pub proof fn backward_restores(keystroke: Keystroke, text: [Char]) {
+  require keystroke.fits(text)
+  claim document.edited(keystroke.applied_to(text), keystroke.backward()) == text
+}
+
+// The text that these keystrokes make, starting from nothing.
+pub spec fn replayed(history: [Keystroke]) -> [Char] {
+  last = history.last() else return []
+  last.applied_to(replayed(history[..history.size - 1]))
+}
+
 // A keystroke of fixed size, whose characters are at `from..to` in the ring of letters.
 data Entry { instant: Size, kind: Kind, at: Size, from: Size, to: Size }
 
 // A queue of the keystrokes numbered `start()..end()`, which can be shortened from either end.
-pub type Keystrokes { entries: Ring<Entry>, letters: Ring<Char> }
+//
+// `history` exists only in proofs. It's every keystroke that hasn't been taken back, held or not.
+pub type Keystrokes {
+  entries: Ring<Entry>,
+  letters: Ring<Char>,
+  pub readonly history: ProofOnly<List<Keystroke>> = proof_only([]),
+}
+  claim @history.size == @entries.end
+  claim every number in @entries.start..@entries.end {
+    stores(@entries.at(number), @letters, @history[number])
+  }
+
+  claim every later in @entries.start..@entries.end {
+    every earlier in @entries.start..later { @entries.at(earlier).to <= @entries.at(later).from }
+  }
+
+spec fn stores(entry: Entry, letters: Ring<Char>, keystroke: Keystroke) -> Bool {
+  entry.instant == keystroke.instant
+    and entry.kind == keystroke.kind
+    and entry.at == keystroke.at
+    and entry.to - entry.from == keystroke.chars.size
+    and letters.start <= entry.from
+    and entry.to <= letters.end
+    and every position in entry.from..entry.to {
+      letters.at(position) == keystroke.chars[position - entry.from]
+    }
+}
 
 pub fn Keystrokes.new(max_keystrokes: Size, max_letters: Size) -> Keystrokes {
   require max_keystrokes > 0, max_letters > 0
+  claim result.history.size == 0
 
   blank = Entry { instant: 0, kind: :typed, at: 0, from: 0, to: 0 }
   Keystrokes { entries: Ring.new(max_keystrokes, blank), letters: Ring.new(max_letters, Char(0)) }
@@ -49,12 +103,14 @@ pub fn Keystrokes.has_room_for(self, keystroke: Keystroke) -> Bool {
 
 pub fn Keystrokes.instant(self, number: Int) -> Size {
   require @start() <= number < @end()
+  claim result == @history[number].instant
 
   @entries.at(number).instant
 }
 
 pub fn Keystrokes.get(self, number: Int) -> Keystroke {
   require @start() <= number < @end()
+  claim result == @history[number]
 
   Entry { instant, kind, at, from, to } = @entries.at(number)
   Keystroke { instant, kind, at, chars: List.filled_by(to - from, i => @letters.at(from + i)) }
@@ -62,22 +118,29 @@ pub fn Keystrokes.get(self, number: Int) -> Keystroke {
 
 pub fn Keystrokes.push(edit self, keystroke: Keystroke) {
   require @has_room_for(keystroke)
+  claim @history == old @history + [keystroke] and @start() == old @start()
 
   Keystroke { instant, kind, at, chars } = keystroke
   @entries.push([Entry { instant, kind, at, from: @letters.end, to: @letters.end + chars.size }])
   @letters.push(chars)
+  @history = proof_only(@history + [keystroke])
 }
 
 pub fn Keystrokes.drop_oldest(edit self) {
   require not @is_empty()
+  claim @history == old @history and @start() == old @start() + 1
 
-  @letters.drop_before(@entries.at(@start()).to)
-  @entries.drop_before(@start() + 1)
+  oldest = @start()
+  @letters.drop_before(@entries.at(oldest).to)
+  @entries.drop_before(oldest + 1)
 }
 
 pub fn Keystrokes.drop_newest(edit self) {
   require not @is_empty()
+  claim @history == (old @history)[..old @end() - 1] and @start() == old @start()
 
-  @letters.drop_from(@entries.at(@end() - 1).from)
-  @entries.drop_from(@end() - 1)
+  newest = @end() - 1
+  @letters.drop_from(@entries.at(newest).from)
+  @entries.drop_from(newest)
+  @history = proof_only(@history[..newest])
 }
