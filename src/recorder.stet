@@ -4,7 +4,7 @@
 // links to its instant there, and to its characters in a third ring. What drains is handed to a
 // `write` function and then forgotten, so nothing here can reach it again.
 import ./document { Document, Edit }
-import ./keystrokes { Keystroke, Keystrokes }
+import ./keystrokes { Keystroke, Keystrokes, replayed }
 import ./pauses { PauseRule }
 import ./ring { Ring }
 
@@ -23,6 +23,28 @@ pub data Capacity {
 pub data Cut { instant: Size, samples: Size, edits: Size }
 
 pub type Recorder { sound: Ring<i16>, keystrokes: Keystrokes, pub readonly text: Document }
+  // Replaying the edits that weren't taken back gives exactly the text.
+  claim @text.chars() == replayed(@keystrokes.history)
+
+  // Each edit fitted the text that it was made to, so it can be reversed.
+  claim every number, keystroke in @keystrokes.history {
+    keystroke.fits(replayed(@keystrokes.history[..number]))
+  }
+
+  // Sound and edits drain together: no edit is written before its sound, or held after it.
+  claim every number, keystroke in @keystrokes.history {
+    if number < @keystrokes.start() {
+      keystroke.instant <= @sound.start
+    } else {
+      @sound.start <= keystroke.instant <= @sound.end
+    }
+  }
+
+  claim every later, keystroke in @keystrokes.history {
+    every earlier in 0..later { @keystrokes.history[earlier].instant <= keystroke.instant }
+  }
+
+spec fn Recorder.history(self) -> [Keystroke] { @keystrokes.history }
 
 pub fn Recorder.new(capacity: Capacity) -> Recorder {
   Recorder {
@@ -36,14 +58,31 @@ pub fn Recorder.new(capacity: Capacity) -> Recorder {
 pub fn Recorder.now(self) -> Size { @sound.end }
 
 pub fn Recorder.hear<E>(edit self, samples: [i16], write: fn(Piece) fails E) {
-  for chunk in samples.chunks(@sound.capacity()) {
+  // Sound only leaves when the ring is full, and hearing makes or loses no edit.
+  claim if succeeds {
+    @now() == old @now() + samples.size
+      and @sound.start == max(old @sound.start, @now() - @sound.capacity())
+  }
+
+  claim @history() == old @history()
+
+  var rest = samples
+  while not rest.is_empty() {
+    chunk = rest.first_items(@sound.capacity())
     @drain_before(@now() + chunk.size - @sound.capacity(), write)
     @sound.push(chunk)
+    rest = rest[chunk.size..]
   }
 }
 
 pub fn Recorder.change_text<E>(edit self, change: Edit, write: fn(Piece) fails E) {
   require @text.refusal(change) is none
+  claim if succeeds { @text.chars() == document.edited(old @text.chars(), change) }
+  claim if succeeds {
+    @history().last() is some(added)
+      and @history() == old @history() + [added]
+      and added.instant == old @now()
+  }
 
   keystroke = Keystroke.of(change, @text, @now())
   while not @keystrokes.has_room_for(keystroke) { @drain_keystroke(write) }
@@ -53,6 +92,30 @@ pub fn Recorder.change_text<E>(edit self, change: Edit, write: fn(Piece) fails E
 
 // Cuts sound and text back to the latest pause. Returns none if no pause is held.
 pub fn Recorder.retake(edit self, rule: PauseRule) -> Cut? {
+  // It chooses the latest pause that's held. If there's none, it changes nothing.
+  claim if result is some(cut) { rule.ends_at(old @sound, cut.instant) }
+  claim every instant in old @sound.start..old @sound.end {
+    if rule.ends_at(old @sound, instant) { result is some(cut) and instant <= cut.instant }
+  }
+
+  claim if result is none { identical(self, old self) }
+
+  // It removes all the sound and all the edits from one instant on, and nothing else.
+  claim if result is some(cut) {
+    @now() == cut.instant
+      and cut.samples == old @now() - cut.instant
+      and cut.edits == (old @history()).size - @history().size
+      and @history() == (old @history())[..@history().size]
+      and every number, keystroke in old @history() {
+        (number < @history().size) == (keystroke.instant < cut.instant)
+      }
+  }
+
+  claim every instant in @sound.start..@now() { @sound.at(instant) == (old @sound).at(instant) }
+
+  // It never takes back a sample or an edit that has been written.
+  claim @sound.start == old @sound.start and @keystrokes.start() == old @keystrokes.start()
+
   instant = try rule.latest_end(@sound)
   samples = @now() - instant
   edits_before = @keystrokes.end()
@@ -66,19 +129,28 @@ pub fn Recorder.retake(edit self, rule: PauseRule) -> Cut? {
 
 fn Recorder.undo_keystroke(edit self) {
   require not @keystrokes.is_empty()
+  claim @history() == (old @history())[..old @keystrokes.end() - 1]
+  claim @keystrokes.start() == old @keystrokes.start()
 
-  @text.apply(@keystrokes.get(@keystrokes.end() - 1).backward())
+  newest = @keystrokes.get(@keystrokes.end() - 1)
+  proof keystrokes.backward_restores(newest, replayed(@history()[..@history().size - 1]))
+  @text.apply(newest.backward())
   @keystrokes.drop_newest()
 }
 
 // Writes all that's still held.
 pub fn Recorder.finish<E>(edit self, write: fn(Piece) fails E) {
+  claim if succeeds { @sound.is_empty() and @keystrokes.is_empty() }
+
   while not @keystrokes.is_empty() { @drain_keystroke(write) }
   @drain_sound(@now(), write)
 }
 
 fn Recorder.drain_before<E>(edit self, instant: Int, write: fn(Piece) fails E) {
   require instant <= @now()
+  claim if succeeds { @sound.start == max(old @sound.start, instant) }
+  claim @history() == old @history() and @now() == old @now()
+  claim @sound.capacity() == old @sound.capacity()
 
   while not @keystrokes.is_empty() and @keystrokes.instant(@keystrokes.start()) < instant {
     @drain_keystroke(write)
@@ -90,6 +162,9 @@ fn Recorder.drain_before<E>(edit self, instant: Int, write: fn(Piece) fails E) {
 // Writes the oldest keystroke, after the sound that came before it.
 fn Recorder.drain_keystroke<E>(edit self, write: fn(Piece) fails E) {
   require not @keystrokes.is_empty()
+  claim if succeeds { @sound.start == @history()[old @keystrokes.start()].instant }
+  claim @history() == old @history() and @now() == old @now()
+  claim @sound.capacity() == old @sound.capacity()
 
   oldest = @keystrokes.get(@keystrokes.start())
   @drain_sound(oldest.instant, write)
@@ -99,6 +174,12 @@ fn Recorder.drain_keystroke<E>(edit self, write: fn(Piece) fails E) {
 
 fn Recorder.drain_sound<E>(edit self, until: Int, write: fn(Piece) fails E) {
   require until <= @now()
+  proved require every number in @keystrokes.start()..@history().size {
+    until <= @history()[number].instant
+  }
+
+  claim if succeeds { @sound.start == max(old @sound.start, until) }
+  claim @now() == old @now() and @sound.capacity() == old @sound.capacity()
 
   while @sound.start < until {
     run = @sound.run(@sound.start, until)
