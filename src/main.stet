@@ -12,6 +12,16 @@ import ./playback { Unplayable }
 import ./recording { Recording }
 import ./session { BadLine, Session }
 
+// Files are only created and added to. Nothing is overwritten, shortened, renamed or removed.
+claim never uses files except [
+  files.read,
+  io.make_folders,
+  io.create_new,
+  io.File.add,
+  io.File.sync,
+  io.sync_parent,
+]
+
 const bad_input = 1
 const file_trouble = 2
 
