@@ -69,6 +69,7 @@ pub type Keystrokes {
     stores(@entries.at(number), @letters, @history[number])
   }
 
+  // Their characters are in order, so dropping one keystroke's leaves the others' alone.
   claim every later in @entries.start..@entries.end {
     every earlier in @entries.start..later { @entries.at(earlier).to <= @entries.at(later).from }
   }

@@ -144,7 +144,8 @@ test "the sound comes out as a WAV file" with scenarios {
 
 test "an unfinished lesson plays as far as it goes, and is reported" with scenarios {
   with_tool(() => {
-    expect record_into("out", "samples 1\ninsert 0 \"a\"\nsamples 2\ninsert 1 \"b\"").exit_code == 0
+    input = "samples 1\ninsert 0 \"a\"\nsamples 2\ninsert 1 \"b\""
+    expect record_into("out", input).exit_code == 0
     write_file("torn", (read_file_bytes("out/lesson.rec") else [])[..50])
     message = "retake: the lesson is unfinished, and stops at byte 47\n"
     expect run_command("text torn") == CommandResult { exit_code: 1, stdout: "a", stderr: message }

@@ -40,6 +40,7 @@ pub type Recorder { sound: Ring<i16>, keystrokes: Keystrokes, pub readonly text:
     }
   }
 
+  // Edits are in the order of their instants.
   claim every later, keystroke in @keystrokes.history {
     every earlier in 0..later { @keystrokes.history[earlier].instant <= keystroke.instant }
   }
@@ -133,6 +134,8 @@ fn Recorder.undo_keystroke(edit self) {
   claim @keystrokes.start() == old @keystrokes.start()
 
   newest = @keystrokes.get(@keystrokes.end() - 1)
+
+  // Reversing it leaves the text that the keystrokes before it made.
   proof keystrokes.backward_restores(newest, replayed(@history()[..@history().size - 1]))
   @text.apply(newest.backward())
   @keystrokes.drop_newest()

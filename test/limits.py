@@ -86,7 +86,8 @@ def check_lesson(minutes):
 def check_largest_input():
     longest = "🐍" * MAX_CHARS
     replace_all = b"delete 0 %d\n" % MAX_CHARS + insert(0, "a" * MAX_CHARS)
-    session = [insert(0, longest), b"silence 1s\nspeech 59s\n", replace_all, b"retake\n", insert(0, "!")]
+    stumble = b"silence 1s\nspeech 59s\n" + replace_all + b"retake\n"
+    session = [insert(0, longest), stumble, insert(0, "!")]
     code, messages, _ = record("largest", session, "--rate", "384000")
     assert code == 1 and "line 7: the text would be longer" in messages, messages
     check_text("largest", longest)
