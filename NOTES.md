@@ -8,6 +8,8 @@
   the pause is kept. An edit at exactly that instant is reversed.
 - **Is the start of the lesson a pause?** No. A stumble in the first sentence can be taken back only
   if the lesson began with a pause's worth of quiet.
+- **What counts as speech?** Any sample above the quiet level, which is enough for simulated sound.
+  With a real microphone, a loud key click would count too, and end a pause.
 - **What if a minute of typing doesn't fit in fixed memory?** The oldest sound and edits go to disk
   early, together. Nothing is lost, but a retake can't reach as far.
 
@@ -19,3 +21,23 @@
 4. What has been written to disk is never changed, by a retake or by another recording.
 5. Everything that I didn't take back is in the lesson, once and in order.
 6. The recorder's memory doesn't grow, however long I teach.
+
+## Other rules
+- A pause is still held while its last 300 ms are, so a retake reaches back at most 59.7 s. After a
+  cut it reaches less far, until the minute has filled again.
+- Each further retake goes back one more pause. Its cut then swallows the one before, and both keep
+  their rows in cuts.csv.
+- A refused retake is reported on standard error. It isn't in cuts.csv, and the session goes on.
+- The held minute has room for 65,536 edits, which may type or erase 2,097,152 characters in all.
+- Fixed memory also limits the text to 1,048,576 characters, and a session's line to 16 MiB.
+- A bad line, an edit that doesn't fit the text or a failure to read ends the session. All that came
+  before is saved as a complete lesson.
+- SIGINT, SIGTERM and SIGHUP save the lesson, and then end the program by that signal. Input that it
+  hadn't reached is ignored.
+- A kill, a power cut or a failure to write loses the held minute, and what had drained but wasn't
+  yet on disk. That's up to 64 KiB, and at a power cut about a second's writes more. The lesson then
+  has no end mark, and final.txt may be empty.
+- `text` and `wav` play an unfinished or damaged lesson up to the fault, report it, and exit with 1.
+  A lesson that's still being recorded counts as unfinished.
+- `wav` refuses sound of over 4 GiB, which is 12.4 hours at 48 kHz. The lesson itself has no limit.
+- A duration is rounded up to a whole sample, and a printed time is rounded down to a millisecond.
