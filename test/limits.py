@@ -5,14 +5,23 @@ import json
 import os
 import pathlib
 import random
+import re
 import shutil
 import signal
 import subprocess
+import time
 import wave
 
 PROGRAM = os.environ["PROGRAM"]
 RATE = 48_000
 MAX_CHARS = 1 << 20
+
+
+def peak_memory(process):
+    """Returns kilobytes, or 0 once it has exited. ru_maxrss would count this script too."""
+    status = pathlib.Path(f"/proc/{process.pid}/status").read_text()
+    found = re.search(r"VmHWM:\s*(\d+)", status)
+    return int(found[1]) if found else 0
 
 
 def record(folder, pieces, *options):
@@ -25,10 +34,13 @@ def record(folder, pieces, *options):
                 process.stdin.write(piece)
         except BrokenPipeError:
             pass  # It has refused a line, which its exit code shows.
+        peak = peak_memory(process)
         process.stdin.close()
-        _, status, usage = os.wait4(process.pid, 0)
+        while process.poll() is None:
+            peak = max(peak, peak_memory(process))
+            time.sleep(0.001)
         messages.seek(0)
-        return os.waitstatus_to_exitcode(status), messages.read(), usage.ru_maxrss
+        return process.returncode, messages.read(), peak
 
 
 def check_text(folder, expected):
@@ -83,6 +95,26 @@ def check_lesson(minutes):
     return peak
 
 
+def check_busy_lesson(rounds):
+    """Repeats every kind of line, so that a small leak in one shows. Returns the peak memory."""
+    refused = b"# again\n\nspeech 60s\nretake\n"
+    taken_back = b"silence 1s\nsamples 9000\n" + raw(b"\x00\x40") + insert(0, "erro") + b"retake\n"
+    kept = insert(0, "ç") + b"delete 0 1\n"
+    # A ring's pages only count once they've been touched, so this goes all the way round first.
+    warm_up = (insert(0, "a" * 32) + b"delete 0 32\n") * 40_000
+    session = [warm_up, *[refused + taken_back + kept] * rounds]
+    code, messages, peak = record("busy", session, "--rate", "1")
+    assert code == 0 and messages.endswith(f"with {rounds:,} cuts\n"), messages[-200:]
+    assert messages.count("refused") == rounds
+    check_text("busy", "")
+    shutil.rmtree("busy")
+    return peak
+
+
+def check_same_memory(short, long):
+    assert 0 < long <= short + 1024, f"memory grew from {short} KB to {long} KB"
+
+
 def check_largest_input():
     longest = "🐍" * MAX_CHARS
     replace_all = b"delete 0 %d\n" % MAX_CHARS + insert(0, "a" * MAX_CHARS)
@@ -110,7 +142,8 @@ def check_stop():
 
 
 ten_minutes, hour = check_lesson(10), check_lesson(60)
-assert hour <= ten_minutes + 1024, f"memory grew from {ten_minutes} KB to {hour} KB"
+check_same_memory(ten_minutes, hour)
+check_same_memory(check_busy_lesson(1000), check_busy_lesson(200_000))
 check_largest_input()
 check_stop()
 print(f"peak memory: {ten_minutes} KB for ten minutes, and {hour} KB for an hour")
