@@ -74,6 +74,10 @@ pub type Keystrokes {
     every earlier in @entries.start..later { @entries.at(earlier).to <= @entries.at(later).from }
   }
 
+  claim every method {
+    @max_keystrokes() == old @max_keystrokes() and @max_letters() == old @max_letters()
+  }
+
 spec fn stores(entry: Entry, letters: Ring<Char>, keystroke: Keystroke) -> Bool {
   entry.instant == keystroke.instant
     and entry.kind == keystroke.kind
@@ -89,10 +93,14 @@ spec fn stores(entry: Entry, letters: Ring<Char>, keystroke: Keystroke) -> Bool 
 pub fn Keystrokes.new(max_keystrokes: Size, max_letters: Size) -> Keystrokes {
   require max_keystrokes > 0, max_letters > 0
   claim result.history.size == 0
+  claim result.max_keystrokes() == max_keystrokes and result.max_letters() == max_letters
 
   blank = Entry { instant: 0, kind: :typed, at: 0, from: 0, to: 0 }
   Keystrokes { entries: Ring.new(max_keystrokes, blank), letters: Ring.new(max_letters, Char(0)) }
 }
+
+pub spec fn Keystrokes.max_keystrokes(self) -> Int { @entries.capacity() }
+pub spec fn Keystrokes.max_letters(self) -> Int { @letters.capacity() }
 
 pub fn Keystrokes.start(self) -> Size { @entries.start }
 pub fn Keystrokes.end(self) -> Size { @entries.end }

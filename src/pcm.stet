@@ -4,6 +4,10 @@ pub type Rate = Int where 1 <= it <= 384_000
 
 // Returns how many samples it takes to fill the duration.
 pub fn samples_in(duration: Duration, rate: Rate) -> Int {
+  claim if duration >= 0s {
+    (result - 1) * 1_000_000 < duration.micros() * rate <= result * 1_000_000
+  }
+
   duration.micros().mul_div(rate, 1_000_000, :up) else panic("a sample lasts over a microsecond")
 }
 

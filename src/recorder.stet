@@ -45,9 +45,31 @@ pub type Recorder { sound: Ring<i16>, keystrokes: Keystrokes, pub readonly text:
     every earlier in 0..later { @keystrokes.history[earlier].instant <= keystroke.instant }
   }
 
+  // It never grows or shrinks.
+  claim every method { @room() == old @room() }
+
+// A `Capacity`, as it's found in the rings and the text that a recorder really has.
+pub spec data Room { samples: Int, keystrokes: Int, text: Int, letters: Int }
+
+pub spec fn Recorder.room(self) -> Room {
+  Room {
+    samples: @sound.capacity(),
+    keystrokes: @keystrokes.max_keystrokes(),
+    text: @text.capacity(),
+    letters: @keystrokes.max_letters(),
+  }
+}
+
 spec fn Recorder.history(self) -> [Keystroke] { @keystrokes.history }
 
 pub fn Recorder.new(capacity: Capacity) -> Recorder {
+  claim result.room() == Room {
+    samples: capacity.samples,
+    keystrokes: capacity.keystrokes,
+    text: capacity.text,
+    letters: capacity.letters,
+  }
+
   Recorder {
     sound: Ring.new(capacity.samples, i16(0)),
     keystrokes: Keystrokes.new(capacity.keystrokes, capacity.letters),

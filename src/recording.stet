@@ -4,7 +4,7 @@ import ./document { BadEdit }
 import ./lesson
 import ./pauses { PauseRule }
 import ./pcm { Rate }
-import ./recorder { Capacity, Cut, Recorder }
+import ./recorder { Capacity, Cut, Recorder, Room }
 import ./session { Event }
 
 pub const held_time = 1m
@@ -21,6 +21,9 @@ pub type Recording {
   cut_count: Size = 0,
   samples_removed: Size = 0,
 }
+  // It holds a minute, with the room for typing that NOTES.md promises, however long it runs.
+  claim @recorder.room()
+    == Room { samples: 60 * @rate, keystrokes: 65_536, text: 1_048_576, letters: 2_097_152 }
 
 // Creates all the files now, so that a problem with one doesn't wait until the lesson is over.
 pub fn Recording.start(folder: Path, rate: Rate, rule: PauseRule) -> Recording {

@@ -13,6 +13,7 @@ pub type Ring<T: Plain> {
 
 pub fn Ring.new<T: Plain>(capacity: Size, blank: T) -> Ring<T> {
   require capacity > 0
+  claim result.capacity() == capacity and result.start == 0 and result.end == 0
 
   Ring { slots: List.filled(capacity, blank) }
 }

@@ -130,6 +130,21 @@ def check_largest_input():
     assert code == 1 and "line 1: the line is longer" in messages, messages
 
 
+def check_reach():
+    """A retake reverses 65,536 edits, or 2,097,152 characters. One more drains its pause early."""
+    keystrokes = (insert(0, "ç") + b"delete 0 1\n") * 32_768
+    letters = insert(0, "ç" * 1_048_576) + b"delete 0 1048576\n"
+    for typing, edits in [(keystrokes, "65,536"), (letters, "2")]:
+        stumble = [b"silence 1s\nspeech 1s\n", typing]
+        code, messages, _ = record(f"{edits} edits", [*stumble, b"retake\n"])
+        assert code == 0 and f"took back 0:01.000 and {edits} edits" in messages, messages
+        check_text(f"{edits} edits", "")
+
+        code, messages, _ = record(f"over {edits}", [*stumble, insert(0, "!"), b"retake\n"])
+        assert code == 0 and "retake refused" in messages and "saved 0:02.000" in messages, messages
+        check_text(f"over {edits}", "!")
+
+
 def check_stop():
     command = [PROGRAM, "record", "stopped"]
     with subprocess.Popen(command, stdin=subprocess.PIPE, stderr=subprocess.PIPE) as process:
@@ -145,5 +160,6 @@ ten_minutes, hour = check_lesson(10), check_lesson(60)
 check_same_memory(ten_minutes, hour)
 check_same_memory(check_busy_lesson(1000), check_busy_lesson(200_000))
 check_largest_input()
+check_reach()
 check_stop()
 print(f"peak memory: {ten_minutes} KB for ten minutes, and {hour} KB for an hour")
