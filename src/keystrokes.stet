@@ -53,6 +53,9 @@ pub spec fn replayed(history: [Keystroke]) -> [Char] {
   last.applied_to(replayed(history[..history.size - 1]))
 }
 
+// How many characters these keystrokes typed or erased.
+pub spec fn letters_in(history: [Keystroke]) -> Int { history.sum(each => each.chars.size) }
+
 // A keystroke of fixed size, whose characters are at `from..to` in the ring of letters.
 data Entry { instant: Size, kind: Kind, at: Size, from: Size, to: Size }
 
@@ -72,6 +75,13 @@ pub type Keystrokes {
   // Their characters are in order, so dropping one keystroke's leaves the others' alone.
   claim every later in @entries.start..@entries.end {
     every earlier in @entries.start..later { @entries.at(earlier).to <= @entries.at(later).from }
+  }
+
+  // They're also side by side, so none of the ring is wasted.
+  claim @letters.start == letters_in(@history[..@entries.start])
+  claim @letters.end == letters_in(@history)
+  claim every number in @entries.start..@entries.end {
+    @entries.at(number).from == letters_in(@history[..number])
   }
 
   claim every method {
@@ -102,11 +112,17 @@ pub fn Keystrokes.new(max_keystrokes: Size, max_letters: Size) -> Keystrokes {
 pub spec fn Keystrokes.max_keystrokes(self) -> Int { @entries.capacity() }
 pub spec fn Keystrokes.max_letters(self) -> Int { @letters.capacity() }
 
+pub spec fn Keystrokes.could_hold(self, held: [Keystroke]) -> Bool {
+  held.size <= @max_keystrokes() and letters_in(held) <= @max_letters()
+}
+
 pub fn Keystrokes.start(self) -> Size { @entries.start }
 pub fn Keystrokes.end(self) -> Size { @entries.end }
 pub fn Keystrokes.is_empty(self) -> Bool { @entries.is_empty() }
 
 pub fn Keystrokes.has_room_for(self, keystroke: Keystroke) -> Bool {
+  claim result == @could_hold(@history[@start()..] + [keystroke])
+
   @entries.room() > 0 and @letters.room() >= keystroke.chars.size
 }
 

@@ -89,6 +89,13 @@ pub fn Recorder.hear<E>(edit self, samples: [i16], write: fn(Piece) fails E) {
 
   claim @history() == old @history()
 
+  // An edit only leaves once the sample that came after it has to.
+  claim if succeeds {
+    every number in old @keystrokes.start()..@keystrokes.start() {
+      @history()[number].instant < @sound.start
+    }
+  }
+
   var rest = samples
   while not rest.is_empty() {
     chunk = rest.first_items(@sound.capacity())
@@ -105,6 +112,19 @@ pub fn Recorder.change_text<E>(edit self, change: Edit, write: fn(Piece) fails E
     @history().last() is some(added)
       and @history() == old @history() + [added]
       and added.instant == old @now()
+      and added.forward() == change
+  }
+
+  // An edit only drains if there's no room to keep it, and it takes just the sound before it along.
+  claim @now() == old @now() and @keystrokes.start() >= old @keystrokes.start()
+  claim if succeeds {
+    if @keystrokes.start() == old @keystrokes.start() {
+      @sound.start == old @sound.start
+    } else {
+      last_drained = @keystrokes.start() - 1
+      not @keystrokes.could_hold(@history()[last_drained..])
+        and @sound.start == @history()[last_drained].instant
+    }
   }
 
   keystroke = Keystroke.of(change, @text, @now())
@@ -174,6 +194,11 @@ pub fn Recorder.finish<E>(edit self, write: fn(Piece) fails E) {
 fn Recorder.drain_before<E>(edit self, instant: Int, write: fn(Piece) fails E) {
   require instant <= @now()
   claim if succeeds { @sound.start == max(old @sound.start, instant) }
+  claim @keystrokes.start() >= old @keystrokes.start()
+  claim every number in old @keystrokes.start()..@keystrokes.start() {
+    @history()[number].instant < instant
+  }
+
   claim @history() == old @history() and @now() == old @now()
   claim @sound.capacity() == old @sound.capacity()
 
@@ -188,6 +213,7 @@ fn Recorder.drain_before<E>(edit self, instant: Int, write: fn(Piece) fails E) {
 fn Recorder.drain_keystroke<E>(edit self, write: fn(Piece) fails E) {
   require not @keystrokes.is_empty()
   claim if succeeds { @sound.start == @history()[old @keystrokes.start()].instant }
+  claim @keystrokes.start() == old @keystrokes.start() + if succeeds { 1 } else { 0 }
   claim @history() == old @history() and @now() == old @now()
   claim @sound.capacity() == old @sound.capacity()
 
