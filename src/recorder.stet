@@ -22,7 +22,17 @@ pub data Capacity {
 // What a retake took back: everything from `instant` on.
 pub data Cut { instant: Size, samples: Size, edits: Size }
 
-pub type Recorder { sound: Ring<i16>, keystrokes: Keystrokes, pub readonly text: Document }
+// `heard` exists only in proofs. It's every sample that hasn't been taken back, held or not.
+pub type Recorder {
+  sound: Ring<i16>,
+  keystrokes: Keystrokes,
+  pub readonly text: Document,
+  heard: ProofOnly<List<i16>> = proof_only([]),
+}
+  // The held samples are the newest that it heard.
+  claim @heard.size == @sound.end
+  claim every instant in @sound.start..@sound.end { @sound.at(instant) == @heard[instant] }
+
   // Replaying the edits that weren't taken back gives exactly the text.
   claim @text.chars() == replayed(@keystrokes.history)
 
@@ -81,6 +91,8 @@ pub fn Recorder.new(capacity: Capacity) -> Recorder {
 pub fn Recorder.now(self) -> Size { @sound.end }
 
 pub fn Recorder.hear<E>(edit self, samples: [i16], write: fn(Piece) fails E) {
+  claim if succeeds { @heard == old @heard + samples }
+
   // Sound only leaves when the ring is full, and hearing makes or loses no edit.
   claim if succeeds {
     @now() == old @now() + samples.size
@@ -98,15 +110,19 @@ pub fn Recorder.hear<E>(edit self, samples: [i16], write: fn(Piece) fails E) {
 
   var rest = samples
   while not rest.is_empty() {
+    invariant @heard + rest == old @heard + samples
+
     chunk = rest.first_items(@sound.capacity())
     @drain_before(@now() + chunk.size - @sound.capacity(), write)
     @sound.push(chunk)
+    @heard = proof_only(@heard + chunk)
     rest = rest[chunk.size..]
   }
 }
 
 pub fn Recorder.change_text<E>(edit self, change: Edit, write: fn(Piece) fails E) {
   require @text.refusal(change) is none
+  claim @heard == old @heard
   claim if succeeds { @text.chars() == document.edited(old @text.chars(), change) }
   claim if succeeds {
     @history().last() is some(added)
@@ -146,6 +162,7 @@ pub fn Recorder.retake(edit self, rule: PauseRule) -> Cut? {
   // It removes all the sound and all the edits from one instant on, and nothing else.
   claim if result is some(cut) {
     @now() == cut.instant
+      and @heard == (old @heard)[..cut.instant]
       and cut.samples == old @now() - cut.instant
       and cut.edits == (old @history()).size - @history().size
       and @history() == (old @history())[..@history().size]
@@ -167,6 +184,7 @@ pub fn Recorder.retake(edit self, rule: PauseRule) -> Cut? {
   }
 
   @sound.drop_from(instant)
+  @heard = proof_only(@heard[..instant])
   Cut { instant, samples, edits: edits_before - @keystrokes.end() }
 }
 
@@ -186,6 +204,7 @@ fn Recorder.undo_keystroke(edit self) {
 // Writes all that's still held.
 pub fn Recorder.finish<E>(edit self, write: fn(Piece) fails E) {
   claim if succeeds { @sound.is_empty() and @keystrokes.is_empty() }
+  claim @heard == old @heard and @history() == old @history()
 
   while not @keystrokes.is_empty() { @drain_keystroke(write) }
   @drain_sound(@now(), write)
