@@ -1,6 +1,7 @@
 // The edits that are still held, with all that's needed to save them or to reverse them.
 import ./document { Document, Edit }
 import ./ring { Ring }
+import ./timeline { TimedEdit }
 
 pub type Kind = typed | erased
 
@@ -27,11 +28,15 @@ pub spec fn Keystroke.fits(self, text: [Char]) -> Bool {
   @at + @chars.size <= text.size and text[@at..@at + @chars.size] == @chars
 }
 
+pub spec fn Keystroke.timed(self) -> TimedEdit {
+  TimedEdit {
+    instant: @instant,
+    change: if @kind is :typed { :insert(@at, @chars) } else { :delete(@at, @chars.size) },
+  }
+}
+
 pub spec fn Keystroke.applied_to(self, text: [Char]) -> [Char] {
-  document.edited(
-    text,
-    if @kind is :typed { :insert(@at, @chars) } else { :delete(@at, @chars.size) },
-  )
+  document.edited(text, @timed().change)
 }
 
 pub fn Keystroke.forward(self) -> Edit {
@@ -51,6 +56,10 @@ pub proof fn backward_restores(keystroke: Keystroke, text: [Char]) {
 pub spec fn replayed(history: [Keystroke]) -> [Char] {
   last = history.last() else return []
   last.applied_to(replayed(history[..history.size - 1]))
+}
+
+pub proof fn replays_as_timed(history: [Keystroke]) {
+  claim replayed(history) == timeline.text_after(history.map(each => each.timed()))
 }
 
 // How many characters these keystrokes typed or erased.

@@ -19,6 +19,7 @@ import io
 import ./document
 import ./pcm { Rate }
 import ./recorder { Piece }
+import ./timeline { Timeline }
 
 const magic = "RETAKE 1\n"
 const header_size = 5
@@ -31,11 +32,14 @@ const sync_interval = 1s
 
 // Collects records in `block`, and adds it to the file when it's full. The newest samples wait in
 // `sound`, so that neighboring pieces share a record however small they are.
+//
+// `added` exists only in proofs. It's all the pieces that `add` has accepted.
 pub type Writer {
   file: io.File,
   block: List<u8> = [],
   sound: List<u8> = [],
   last_sync: MonotonicTime,
+  pub readonly added: ProofOnly<Timeline> = proof_only(timeline.empty()),
 }
 
 // Fails if there's already a file at the path.
@@ -48,6 +52,8 @@ pub fn Writer.create(path: Path, rate: Rate) -> Writer {
 }
 
 pub fn Writer.add(edit self, piece: Piece) {
+  claim @added == if succeeds { (old @added).followed_by(piece) } else { old @added }
+
   match piece {
     :sound(samples) => @add_sound(samples)
     :change(:insert(at, chars)) => {
@@ -58,6 +64,8 @@ pub fn Writer.add(edit self, piece: Piece) {
     :change(:delete(at, count)) =>
       @add_edit('D', concat([u32(at).le_bytes(), u32(count).le_bytes()]))
   }
+
+  @added = proof_only(@added.followed_by(piece))
 }
 
 // Makes all that has been added durable.

@@ -7,6 +7,7 @@ import ./document { Document, Edit }
 import ./keystrokes { Keystroke, Keystrokes, replayed }
 import ./pauses { PauseRule }
 import ./ring { Ring }
+import ./timeline { Timeline }
 
 // A lesson is a series of these. An edit happens after all the sound that comes before it.
 pub type Piece = sound([i16]) | change(Edit)
@@ -22,13 +23,20 @@ pub data Capacity {
 // What a retake took back: everything from `instant` on.
 pub data Cut { instant: Size, samples: Size, edits: Size }
 
-// `heard` exists only in proofs. It's every sample that hasn't been taken back, held or not.
+// The last two fields exist only in proofs. `heard` is every sample that hasn't been taken back,
+// held or not, and `written` is all that has been handed to `write`.
 pub type Recorder {
   sound: Ring<i16>,
   keystrokes: Keystrokes,
   pub readonly text: Document,
   heard: ProofOnly<List<i16>> = proof_only([]),
+  pub readonly written: ProofOnly<Timeline> = proof_only(timeline.empty()),
 }
+  // What has been written is all that's no longer held, once and in order, with each edit at its
+  // instant.
+  claim @written.samples.size == @sound.start and @written.samples.is_prefix_of(@heard)
+  claim @written.edits == @keystrokes.history[..@keystrokes.start()].map(each => each.timed())
+
   // The held samples are the newest that it heard.
   claim @heard.size == @sound.end
   claim every instant in @sound.start..@sound.end { @sound.at(instant) == @heard[instant] }
@@ -71,6 +79,11 @@ pub spec fn Recorder.room(self) -> Room {
 }
 
 spec fn Recorder.history(self) -> [Keystroke] { @keystrokes.history }
+
+// All that hasn't been taken back, whether written or held.
+pub spec fn Recorder.kept(self) -> Timeline {
+  Timeline { samples: @heard, edits: @history().map(each => each.timed()) }
+}
 
 pub fn Recorder.new(capacity: Capacity) -> Recorder {
   claim result.room() == Room {
@@ -175,6 +188,7 @@ pub fn Recorder.retake(edit self, rule: PauseRule) -> Cut? {
 
   // It never takes back a sample or an edit that has been written.
   claim @sound.start == old @sound.start and @keystrokes.start() == old @keystrokes.start()
+  claim @written == old @written
 
   instant = try rule.latest_end(@sound)
   samples = @now() - instant
@@ -205,6 +219,12 @@ fn Recorder.undo_keystroke(edit self) {
 pub fn Recorder.finish<E>(edit self, write: fn(Piece) fails E) {
   claim if succeeds { @sound.is_empty() and @keystrokes.is_empty() }
   claim @heard == old @heard and @history() == old @history()
+
+  // All that wasn't taken back has been written, and replaying it gives the text.
+  claim if succeeds { @written == @kept() }
+  claim if succeeds { timeline.text_after(@written.edits) == @text.chars() } by {
+    keystrokes.replays_as_timed(@history())
+  }
 
   while not @keystrokes.is_empty() { @drain_keystroke(write) }
   @drain_sound(@now(), write)
@@ -238,7 +258,7 @@ fn Recorder.drain_keystroke<E>(edit self, write: fn(Piece) fails E) {
 
   oldest = @keystrokes.get(@keystrokes.start())
   @drain_sound(oldest.instant, write)
-  write(:change(oldest.forward()))
+  hand_over(:change(oldest.forward()), write, edit @written)
   @keystrokes.drop_oldest()
 }
 
@@ -253,7 +273,13 @@ fn Recorder.drain_sound<E>(edit self, until: Int, write: fn(Piece) fails E) {
 
   while @sound.start < until {
     run = @sound.run(@sound.start, until)
-    write(:sound(run))
+    hand_over(:sound(run), write, edit @written)
     @sound.drop_before(@sound.start + run.size)
   }
+}
+
+// `Recording` proves that `written` agrees with what the lesson's writer really got.
+fn hand_over<E>(piece: Piece, write: fn(Piece) fails E, edit written: ProofOnly<Timeline>) {
+  write(piece)
+  written = proof_only(written.followed_by(piece))
 }

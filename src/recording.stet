@@ -25,6 +25,9 @@ pub type Recording {
   claim @recorder.room()
     == Room { samples: 60 * @rate, keystrokes: 65_536, text: 1_048_576, letters: 2_097_152 }
 
+  // The lesson's writer has been given exactly what has drained.
+  claim @lesson.added == @recorder.written
+
 // Creates all the files now, so that a problem with one doesn't wait until the lesson is over.
 pub fn Recording.start(folder: Path, rate: Rate, rule: PauseRule) -> Recording {
   io.make_folders(folder)
@@ -47,10 +50,18 @@ pub fn Recording.start(folder: Path, rate: Rate, rule: PauseRule) -> Recording {
 
 pub fn Recording.handle(edit self, event: Event) fails BadEdit | io.Error {
   match event {
-    :sound(samples) => @recorder.hear(samples, piece => @lesson.add(piece))
+    :sound(samples) => @recorder.hear(samples, piece => {
+      invariant @lesson.added == @recorder.written
+
+      @lesson.add(piece)
+    })
     :change(change) => {
       if @recorder.text.refusal(change) is some(reason) { fail reason }
-      @recorder.change_text(change, piece => @lesson.add(piece))
+      @recorder.change_text(change, piece => {
+        invariant @lesson.added == @recorder.written
+
+        @lesson.add(piece)
+      })
     }
     :retake => @retake()
   }
@@ -78,7 +89,12 @@ fn Recording.describe(self, cut: Cut) -> Text {
 // and gets its end mark last, so that the mark vouches for all three files.
 pub fn Recording.finish(edit self) -> Text {
   summary = "saved {@timestamp(@recorder.now())} with {@cut_count.with_noun("cut", "cuts")}"
-  @recorder.finish(piece => @lesson.add(piece))
+  @recorder.finish(piece => {
+    invariant @lesson.added == @recorder.written
+
+    @lesson.add(piece)
+  })
+
   @lesson.save()
   @final_text.add(@recorder.text.text())
   @final_text.sync()

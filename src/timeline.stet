@@ -1,0 +1,27 @@
+// What a lesson amounts to, however it was split into pieces. This exists only in proofs.
+import ./document { Edit }
+import ./recorder { Piece }
+
+// `instant` is the number of samples that come before the edit.
+pub spec data TimedEdit { instant: Int, change: Edit }
+
+pub spec data Timeline { samples: List<i16>, edits: List<TimedEdit> }
+
+pub spec fn empty() -> Timeline { Timeline { samples: [], edits: [] } }
+
+// What a piece means in a lesson file, where an edit happens after all the sound before it.
+pub spec fn Timeline.followed_by(self, piece: Piece) -> Timeline {
+  match piece {
+    :sound(samples) => Timeline { samples: @samples + samples, edits: @edits }
+    :change(change) => Timeline {
+      samples: @samples,
+      edits: @edits + [TimedEdit { instant: @samples.size, change }],
+    }
+  }
+}
+
+// The text that these edits make, starting from nothing.
+pub spec fn text_after(edits: [TimedEdit]) -> [Char] {
+  last = edits.last() else return []
+  document.edited(text_after(edits[..edits.size - 1]), last.change)
+}
