@@ -24,6 +24,8 @@ pub fn Document.new(capacity: Size = max_chars) -> Document {
 
 pub spec fn Document.chars(self) -> [Char] { @slots[..@gap_start] + @slots[@gap_end()..] }
 
+pub spec fn utf8_of(text: [Char]) -> [u8] { text.flat_map(char => "{char}".bytes) }
+
 // What an edit means. One that's outside the text has no effect.
 pub spec fn edited(text: [Char], change: Edit) -> [Char] {
   match change {
@@ -33,11 +35,21 @@ pub spec fn edited(text: [Char], change: Edit) -> [Char] {
   }
 }
 
+// Whether an edit lies inside the text, and leaves it no longer than the limit.
+pub spec fn is_allowed(text: [Char], change: Edit, limit: Int) -> Bool {
+  match change {
+    :insert(at, chars) => at <= text.size and text.size + chars.size <= limit
+    :delete(at, count) => at + count <= text.size
+  }
+}
+
 pub fn Document.capacity(self) -> Size { @slots.size }
 pub fn Document.size(self) -> Size { @slots.size - @gap_size }
 fn Document.gap_end(self) -> Size { @gap_start + @gap_size }
 
 pub fn Document.text(self) -> Text {
+  claim result.bytes == utf8_of(@chars())
+
   var text = ""
   for char in @slots[..@gap_start] { text.push_char(char) }
   for char in @slots[@gap_end()..] { text.push_char(char) }
@@ -53,6 +65,8 @@ pub fn Document.excerpt(self, at: Size, count: Size) -> List<Char> {
 
 // Says why an edit can't be made, or returns none if it can.
 pub fn Document.refusal(self, change: Edit) -> BadEdit? {
+  claim (result is none) == is_allowed(@chars(), change, @capacity())
+
   match change {
     :insert(at, _) if at > @size() => :outside_text
     :insert(_, chars) if @size() + chars.size > @capacity() => :text_too_long

@@ -85,6 +85,17 @@ pub spec fn Recorder.kept(self) -> Timeline {
   Timeline { samples: @heard, edits: @history().map(each => each.timed()) }
 }
 
+pub proof fn replays_to_text(recorder: Recorder) {
+  claim timeline.text_after(recorder.kept().edits) == recorder.text.chars()
+
+  keystrokes.replays_as_timed(recorder.history())
+}
+
+// Whether a pause that's still held ends at this instant.
+pub spec fn Recorder.has_pause_at(self, rule: PauseRule, instant: Int) -> Bool {
+  rule.ends_at(@sound, instant)
+}
+
 pub fn Recorder.new(capacity: Capacity) -> Recorder {
   claim result.room() == Room {
     samples: capacity.samples,
@@ -104,7 +115,7 @@ pub fn Recorder.new(capacity: Capacity) -> Recorder {
 pub fn Recorder.now(self) -> Size { @sound.end }
 
 pub fn Recorder.hear<E>(edit self, samples: [i16], write: fn(Piece) fails E) {
-  claim if succeeds { @heard == old @heard + samples }
+  claim if succeeds { @kept() == (old @kept()).followed_by(:sound(samples)) }
 
   // Sound only leaves when the ring is full, and hearing makes or loses no edit.
   claim if succeeds {
@@ -135,7 +146,7 @@ pub fn Recorder.hear<E>(edit self, samples: [i16], write: fn(Piece) fails E) {
 
 pub fn Recorder.change_text<E>(edit self, change: Edit, write: fn(Piece) fails E) {
   require @text.refusal(change) is none
-  claim @heard == old @heard
+  claim if succeeds { @kept() == (old @kept()).followed_by(:change(change)) }
   claim if succeeds { @text.chars() == document.edited(old @text.chars(), change) }
   claim if succeeds {
     @history().last() is some(added)
@@ -175,7 +186,7 @@ pub fn Recorder.retake(edit self, rule: PauseRule) -> Cut? {
   // It removes all the sound and all the edits from one instant on, and nothing else.
   claim if result is some(cut) {
     @now() == cut.instant
-      and @heard == (old @heard)[..cut.instant]
+      and @kept().is_cut_from(old @kept(), cut.instant)
       and cut.samples == old @now() - cut.instant
       and cut.edits == (old @history()).size - @history().size
       and @history() == (old @history())[..@history().size]
@@ -218,13 +229,10 @@ fn Recorder.undo_keystroke(edit self) {
 // Writes all that's still held.
 pub fn Recorder.finish<E>(edit self, write: fn(Piece) fails E) {
   claim if succeeds { @sound.is_empty() and @keystrokes.is_empty() }
-  claim @heard == old @heard and @history() == old @history()
+  claim @kept() == old @kept() and @text.chars() == old @text.chars()
 
-  // All that wasn't taken back has been written, and replaying it gives the text.
+  // All that wasn't taken back has been written.
   claim if succeeds { @written == @kept() }
-  claim if succeeds { timeline.text_after(@written.edits) == @text.chars() } by {
-    keystrokes.replays_as_timed(@history())
-  }
 
   while not @keystrokes.is_empty() { @drain_keystroke(write) }
   @drain_sound(@now(), write)

@@ -6,6 +6,7 @@ import ./pauses { PauseRule }
 import ./pcm { Rate }
 import ./recorder { Capacity, Cut, Recorder, Room }
 import ./session { Event }
+import ./timeline
 
 pub const held_time = 1m
 
@@ -30,6 +31,10 @@ pub type Recording {
 
 // Creates all the files now, so that a problem with one doesn't wait until the lesson is over.
 pub fn Recording.start(folder: Path, rate: Rate, rule: PauseRule) -> Recording {
+  claim if succeeds {
+    result.recorder.kept() == timeline.empty() and result.rule == rule
+  }
+
   io.make_folders(folder)
   if not io.list_names(folder).is_empty() { fail io.error(folder, :not_empty) }
 
@@ -49,6 +54,24 @@ pub fn Recording.start(folder: Path, rate: Rate, rule: PauseRule) -> Recording {
 }
 
 pub fn Recording.handle(edit self, event: Event) fails BadEdit | io.Error {
+  // A sound or an edit is added to the end of the lesson, and nothing else changes.
+  claim if succeeds and event is :sound(samples) {
+    @recorder.kept() == (old @recorder.kept()).followed_by(:sound(samples))
+  }
+
+  claim if succeeds and event is :change(change) {
+    @recorder.kept() == (old @recorder.kept()).followed_by(:change(change))
+  }
+
+  // An edit is only refused if it doesn't fit the text, and then nothing is lost.
+  claim if fails BadEdit(_) {
+    event is :change(change)
+      and not document.is_allowed(old @recorder.text.chars(), change, 1_048_576)
+      and identical(@recorder, old @recorder)
+  }
+
+  claim if event is :retake { is_retaken(old @recorder, @recorder, old @rule) }
+
   match event {
     :sound(samples) => @recorder.hear(samples, piece => {
       invariant @lesson.added == @recorder.written
@@ -67,7 +90,21 @@ pub fn Recording.handle(edit self, event: Event) fails BadEdit | io.Error {
   }
 }
 
+// Whether the lesson was cut back to the latest pause that was held, or left alone if none was.
+spec fn is_retaken(before: Recorder, after: Recorder, rule: PauseRule) -> Bool {
+  if after.now() == before.now() {
+    identical(after, before)
+      and every instant in 0..before.now() { not before.has_pause_at(rule, instant) }
+  } else {
+    before.has_pause_at(rule, after.now())
+      and after.kept().is_cut_from(before.kept(), after.now())
+      and every later in after.now() + 1..before.now() { not before.has_pause_at(rule, later) }
+  }
+}
+
 fn Recording.retake(edit self) {
+  claim is_retaken(old @recorder, @recorder, old @rule)
+
   session_time = @timestamp(@recorder.now() + @samples_removed)
   cut = @recorder.retake(@rule) else {
     io.print_error("{session_time} retake refused: there's no earlier pause left to go back to")
@@ -88,6 +125,21 @@ fn Recording.describe(self, cut: Cut) -> Text {
 // Drains the last minute, and returns a summary. The lesson is saved first, since it matters most,
 // and gets its end mark last, so that the mark vouches for all three files.
 pub fn Recording.finish(edit self) -> Text {
+  // The lesson's writer has got all that wasn't taken back.
+  claim if succeeds { @lesson.added == old @recorder.kept() }
+
+  // Replaying its edits gives the editor's text, and that's what goes in final.txt.
+  claim if succeeds {
+    timeline.text_after(@lesson.added.edits) == old @recorder.text.chars()
+  }
+
+  claim if succeeds {
+    any io.File.add(file, bytes) returned _ {
+      file.name == @final_text.name and bytes == document.utf8_of(old @recorder.text.chars())
+    }
+  }
+
+  proof recorder.replays_to_text(@recorder)
   summary = "saved {@timestamp(@recorder.now())} with {@cut_count.with_noun("cut", "cuts")}"
   @recorder.finish(piece => {
     invariant @lesson.added == @recorder.written
