@@ -1,6 +1,7 @@
 // The text in the teacher's editor, in a gap buffer of fixed capacity.
 //
 // Positions count characters and not bytes, so no edit can split the "ç" of "função".
+must only panic explicitly
 
 pub const max_chars = 1 << 20
 

@@ -1,4 +1,6 @@
 // The edits that are still held, with all that's needed to save them or to reverse them.
+must only panic explicitly
+
 import ./document { Document, Edit }
 import ./ring { Ring }
 import ./timeline { TimedEdit }
@@ -155,8 +157,9 @@ pub fn Keystrokes.push(edit self, keystroke: Keystroke) {
   claim @history == old @history + [keystroke] and @start() == old @start()
 
   Keystroke { instant, kind, at, chars } = keystroke
-  @entries.push([Entry { instant, kind, at, from: @letters.end, to: @letters.end + chars.size }])
+  from = @letters.end
   @letters.push(chars)
+  @entries.push([Entry { instant, kind, at, from, to: @letters.end }])
   @history = proof_only(@history + [keystroke])
 }
 

@@ -2,6 +2,8 @@
 //
 // Nothing is worked out while sound arrives. The held sound is searched when a retake asks, so
 // there's no list of pauses to keep in step with cuts.
+must only panic explicitly
+
 import ./ring { Ring }
 
 pub type Level = Int where 0 <= it <= 32_767

@@ -3,6 +3,8 @@
 // The only clock is the sound: an instant is a position in the ring of samples. Each keystroke
 // links to its instant there, and to its characters in a third ring. What drains is handed to a
 // `write` function and then forgotten, so nothing here can reach it again.
+must only panic explicitly
+
 import ./document { Document, Edit }
 import ./keystrokes { Keystroke, Keystrokes, replayed }
 import ./pauses { PauseRule }
@@ -47,7 +49,11 @@ pub type Recorder {
   // Each edit fitted the text that it was made to, so it can be reversed.
   claim every number, keystroke in @keystrokes.history {
     keystroke.fits(replayed(@keystrokes.history[..number]))
+      and replayed(@keystrokes.history[..number]).size <= @text.capacity()
   }
+
+  // Any edit can be held, once those before it have drained.
+  claim @text.capacity() <= @keystrokes.max_letters()
 
   // Sound and edits drain together: no edit is written before its sound, or held after it.
   claim every number, keystroke in @keystrokes.history {
@@ -200,6 +206,10 @@ pub fn Recorder.retake(edit self, rule: PauseRule) -> Cut? {
   // It never takes back a sample or an edit that has been written.
   claim @sound.start == old @sound.start and @keystrokes.start() == old @keystrokes.start()
   claim @written == old @written
+
+  // No retake crashes the recorder or hangs it, which would lose the held minute.
+  claim never panics
+  claim terminates
 
   instant = try rule.latest_end(@sound)
   samples = @now() - instant

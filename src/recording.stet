@@ -1,4 +1,6 @@
 // One run of the recorder: feeds it a session, and keeps the three files of the lesson's folder.
+must only panic explicitly
+
 import io
 import ./document { BadEdit }
 import ./lesson
@@ -105,7 +107,8 @@ spec fn is_retaken(before: Recorder, after: Recorder, rule: PauseRule) -> Bool {
 fn Recording.retake(edit self) {
   claim is_retaken(old @recorder, @recorder, old @rule)
 
-  session_time = @timestamp(@recorder.now() + @samples_removed)
+  elapsed = Size.of(@recorder.now() + @samples_removed) else panic("a session is under 5,000 years")
+  session_time = @timestamp(elapsed)
   cut = @recorder.retake(@rule) else {
     io.print_error("{session_time} retake refused: there's no earlier pause left to go back to")
     return

@@ -2,6 +2,7 @@
 //
 // Items are named by their position in the whole stream, and not by their slot. So a position stays
 // valid while older items leave, and one ring can link to an item of another by storing it.
+must only panic explicitly
 
 // Holds the items at the positions `start..end`. The first of them is in the slot `head`.
 pub type Ring<T: Plain> {
@@ -55,7 +56,7 @@ pub fn Ring.push(edit self, items: [T]) {
   before_wrap = min(items.size, @slots.size - slot)
   @slots[slot..slot + before_wrap].copy_from(items[..before_wrap])
   @slots[..items.size - before_wrap].copy_from(items[before_wrap..])
-  @end += items.size
+  @end = Size.of(@end + items.size) else panic("a stream has fewer than 2^56 items")
 }
 
 // Forgets the oldest items, to make room.
