@@ -35,8 +35,9 @@
 - SIGINT, SIGTERM and SIGHUP save the lesson, and then end the program by that signal. Input that it
   hadn't reached is ignored.
 - A kill, a power cut or a failure to write loses the held minute, and what had drained but wasn't
-  yet on disk. That's up to 64 KiB, and at a power cut about a second's writes more. The lesson then
+  yet on disk. That's up to 64 KiB, and at a power cut up to a second's writes more. The lesson then
   has no end mark, and final.txt may be empty.
+- cuts.csv is synced whenever the lesson is, so a power cut only loses the rows since then.
 - `text` and `wav` play an unfinished or damaged lesson up to the fault, report it, and exit with 1.
   A lesson that's still being recorded counts as unfinished.
 - `wav` refuses sound of over 4 GiB, which is 12.4 hours at 48 kHz. The lesson itself has no limit.

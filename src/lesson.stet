@@ -39,6 +39,7 @@ pub type Writer {
   block: List<u8> = [],
   sound: List<u8> = [],
   last_sync: MonotonicTime,
+  pub readonly sync_count: Size = 0,
   pub readonly added: ProofOnly<Timeline> = proof_only(timeline.empty()),
 }
 
@@ -119,6 +120,7 @@ fn Writer.write_block(edit self) {
 fn Writer.sync(edit self) {
   @file.sync()
   @last_sync = Clock.monotonic()
+  @sync_count += 1
 }
 
 fn put_record(edit out: List<u8>, kind: u8, body: [u8]) {

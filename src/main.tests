@@ -179,6 +179,7 @@ test "a signal ends the session, and the held minute is saved" with scenarios {
 }
 
 fn lesson_in(folder: Str) -> List<u8> { read_file_bytes("{folder}/lesson.rec") else [] }
+fn cuts_in(folder: Str) -> List<u8> { read_file_bytes("{folder}/cuts.csv") else [] }
 
 test "old material drains during the session, and a retake leaves it alone" with scenarios {
   with_tool(() => {
@@ -192,6 +193,28 @@ test "old material drains during the session, and a retake leaves it alone" with
     process.close_input()
     expect process.wait_for_exit(1m) == 0 and process.stderr().contains("took back 0:09.000")
     expect lesson_in("out").starts_with(before)
+  })
+}
+
+test "a power cut spares what was written over a second earlier, and its cuts" with scenarios {
+  with_tool(() => {
+    process = start_command("record out --rate 1000")
+    process.type_text("speech 60s\n")
+
+    // Each round fills a block, and they come more often than once a second.
+    rounds = each(5..10)
+    var written = List<(List<u8>, List<u8>)>()
+    for _ in 0..rounds {
+      process.type_text("speech 32s\nsilence 1s\nspeech 10ms\nretake\n")
+      wait(260ms)
+      written.push((lesson_in("out"), cuts_in("out")))
+    }
+
+    expect process.stderr().count("took back") == rounds
+    scenarios.power_loss()
+    (old_lesson, old_cuts) = written[rounds - 5]
+    expect old_lesson.size > 64_000 and lesson_in("out").starts_with(old_lesson)
+    expect old_cuts.size > cuts_header.size and cuts_in("out").starts_with(old_cuts)
   })
 }
 

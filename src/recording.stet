@@ -74,6 +74,7 @@ pub fn Recording.handle(edit self, event: Event) fails BadEdit | io.Error {
 
   claim if event is :retake { is_retaken(old @recorder, @recorder, old @rule) }
 
+  syncs_before = @lesson.sync_count
   match event {
     :sound(samples) => @recorder.hear(samples, piece => {
       invariant @lesson.added == @recorder.written
@@ -90,6 +91,10 @@ pub fn Recording.handle(edit self, event: Event) fails BadEdit | io.Error {
     }
     :retake => @retake()
   }
+
+  // The list of cuts is as safe from a power cut as the lesson, and a retake never waits for a
+  // sync.
+  if @lesson.sync_count > syncs_before { @cuts.sync() }
 }
 
 // Whether the lesson was cut back to the latest pause that was held, or left alone if none was.
