@@ -55,6 +55,9 @@ pub fn Writer.create(path: Path, rate: Rate) -> Writer {
 pub fn Writer.add(edit self, piece: Piece) {
   claim @added == if succeeds { (old @added).followed_by(piece) } else { old @added }
 
+  // Less than 64 KiB is left waiting, so a kill loses no more than that of what has drained.
+  claim if succeeds and old @waiting() < 65_536 { @waiting() < 65_536 }
+
   match piece {
     :sound(samples) => @add_sound(samples)
     :change(:insert(at, chars)) => {
@@ -81,6 +84,8 @@ pub fn Writer.finish(edit self) {
   put_record(edit @block, 'E', [])
   @save()
 }
+
+spec fn Writer.waiting(self) -> Int { @block.size + @sound.size }
 
 fn Writer.room(self) -> Int { block_size - @block.size - @sound.size }
 

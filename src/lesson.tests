@@ -1,4 +1,5 @@
 import system { FakeDisk }
+import ./document { Edit }
 import ./helpers { Item, insert, items_of }
 
 with Fs, Disk, FileInfo, FileControl = FakeDisk.new()
@@ -70,6 +71,27 @@ test "sound that spans blocks gives the same file, however it arrives" {
   items = items_of(:sound(samples))
   expect io.read("at once") == encode(items)
   expect decode(io.read("at once")) == (items, none)
+}
+
+test "an edit keeps its place in the sound, wherever a block ends" {
+  samples = List.filled_by(block_size / 2 - each(0, 1, 4, 5, 12, 13, 14), i => i16.wrap(i))
+  pieces: List<Piece> = [
+    :sound(samples),
+    :change(each(Edit.delete(1, 2), insert(3, "ç"))),
+    :sound([7, 8]),
+    :change(:delete(4, 5)),
+  ]
+
+  var writer = Writer.create("lesson", 8000)
+  for piece in pieces { writer.add(piece) }
+  writer.finish()
+  expect decode(io.read("lesson")) == (pieces.flat_map(items_of), none)
+}
+
+test "edits reach the file even if no sound comes between them" {
+  var writer = Writer.create("lesson", 8000)
+  for _ in 0..70 { writer.add(:change(insert(0, "a".repeat(1000)))) }
+  expect io.read("lesson").size > 65_536
 }
 
 test "a file that's cut short anywhere gives the start of the lesson, and says so" {

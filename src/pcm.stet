@@ -18,6 +18,8 @@ pub fn decode(bytes: [u8]) -> List<i16> {
 }
 
 pub fn encode(samples: [i16], edit out: List<u8>) {
+  claim out.starts_with(old out) and decode(out[old out.size..]) == samples
+
   start = out.size
   out.grow_by(2 * samples.size, 0)
   edit added = out[start..]
