@@ -225,6 +225,51 @@ test "of two recorders in one folder, one records and the other is refused" with
   })
 }
 
+test "a signal stops a long sound, and waits for a stalled write" with scenarios {
+  with_tool(() => {
+    process = start_command("record out --rate 1000")
+    process.type_text("insert 0 \"oi\"\n")
+    wait(1s)
+    set_disk_fault(:stalled("out/lesson.rec"))
+    process.type_text("speech 1h\n")
+    wait(1s)
+    process.signal(:term)
+    wait(30s)
+    set_disk_fault(:ok)
+    expect process.wait_for_exit(1m) == 143
+
+    player = start_command("wav out/lesson.rec")
+    expect player.wait_for_exit(1m) == 0
+    samples = (player.stdout_bytes().size - 44) / 2
+    expect 90_000 < samples < 200_000
+    input = "insert 0 \"oi\"\nspeech {samples}ms"
+    expect run_command("record expected --rate 1000", input: input).exit_code == 0
+    expect lesson_in("out") == lesson_in("expected") and read_file("out/final.txt") == "oi"
+  })
+}
+
+test "a power cut in the first minute leaves a lesson that's known to be unfinished"
+    with scenarios {
+  with_tool(() => {
+    start_command("record out --rate 100").type_text("{stumble}\n")
+    wait(1s)
+    scenarios.power_loss()
+    expect run_command("text out/lesson.rec").stderr
+      == "retake: the lesson is unfinished, and stops at byte 22\n"
+  })
+}
+
+test "if there's no room for final.txt, the held minute is still saved" with scenarios {
+  with_tool(() => {
+    scenarios.main_host().edit_disk((edit disk) => disk.free_bytes = 15_000)
+    text = "a".repeat(10_000)
+    expect record_into("out", "insert 0 \"{text}\"")
+      == CommandResult { exit_code: 2, stderr: "retake: \"out/final.txt\": the disk is full\n" }
+    replayed = run_command("text out/lesson.rec")
+    expect replayed.exit_code == 1 and replayed.stdout == text
+  })
+}
+
 test "a full disk is reported" with scenarios {
   with_tool(() => {
     process = start_command("record out --rate 100")

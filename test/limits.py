@@ -8,6 +8,7 @@ import random
 import re
 import shutil
 import signal
+import socket
 import subprocess
 import time
 import wave
@@ -156,10 +157,23 @@ def check_stop():
     check_text("stopped", "olá")
 
 
+def check_broken_input():
+    ours, theirs = socket.socketpair()
+    ours.sendall(insert(0, "olá") + b"speech 5s\n")
+    theirs.sendall(b"?")  # Closing with this unread makes the recorder's last read fail.
+    ours.close()
+    command = [PROGRAM, "record", "broken"]
+    result = subprocess.run(command, stdin=theirs, stderr=subprocess.PIPE, text=True)
+    assert result.returncode == 2 and "standard input" in result.stderr, result
+    assert result.stderr.endswith("saved 0:05.000 with 0 cuts\n"), result
+    check_text("broken", "olá")
+
+
 ten_minutes, hour = check_lesson(10), check_lesson(60)
 check_same_memory(ten_minutes, hour)
 check_same_memory(check_busy_lesson(1000), check_busy_lesson(200_000))
 check_largest_input()
 check_reach()
 check_stop()
+check_broken_input()
 print(f"peak memory: {ten_minutes} KB for ten minutes, and {hour} KB for an hour")
