@@ -123,6 +123,15 @@ test "a record that makes no sense is refused, even with a good checksum" {
   expect decode(concat([magic, record('R', [0, 0, 0, 0])])).1 == :damaged(9)
 }
 
+test "the first record has to be a rate" {
+  first = each(record('S', [1, 0, 0, 0]), record('R', [1, 0, 0]), record('R', [1, 0, 0, 0, 0]))
+  expect decode(concat([magic, first, record('E', [])])).1 == :damaged(9)
+}
+
+test "a size that no record can have is refused without reading on" {
+  expect decode(concat([magic, record('R', [1, 0, 0, 0]), "S", [5, 0, 0x40, 0]])).1 == :damaged(22)
+}
+
 test "an existing file is never replaced" {
   bytes = encode(example())
   expect Writer.create("lesson", 8000) fails io.Error { reason: :exists, .. }

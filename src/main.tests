@@ -69,6 +69,39 @@ test "a cut doesn't bring back what had already drained" with scenarios {
   })
 }
 
+test "each cut is listed, at a session time that counts all that was taken back" with scenarios {
+  with_tool(() => {
+    input = """
+      silence 1s
+      speech 1s
+      silence 1s
+      speech 500ms
+      insert 0 "a"
+      retake
+      speech 250ms
+      retake
+      retake
+      retake
+      """
+
+    result = run_command("record out --rate 44100", input: input)
+    expect result.stderr.lines()[3].starts_with("0:03.750 retake refused")
+    expect read_file("out/cuts.csv")
+      == cuts_header
+        + "0:03.500,0:03.000,132300,22050,1\n"
+        + "0:03.750,0:03.000,132300,11025,0\n"
+        + "0:03.750,0:01.000,44100,88200,0\n"
+  })
+}
+
+test "by default, a pause is 300 ms within 1000 of zero" with scenarios {
+  with_tool(() => {
+    input = "samples 1000 -1000 1000 1001 0 0 1001\nretake"
+    expect run_command("record out --rate 10", input: input).exit_code == 0
+    expect read_file("out/cuts.csv") == "{cuts_header}0:00.700,0:00.300,3,4,0\n"
+  })
+}
+
 test "the options say what counts as a pause" with scenarios {
   with_tool(() => {
     input = "samples 50 -50 51 50 51\nretake"

@@ -112,6 +112,15 @@ def check_busy_lesson(rounds):
     return peak
 
 
+def check_long_lines(minutes):
+    """Has one line of each kind stand for that much sound. Returns the peak memory."""
+    header = b"speech %dm\npcm %d\n" % (minutes, minutes * 60 * RATE)
+    code, messages, peak = record("unbroken", [header, *[bytes(2 * RATE)] * (minutes * 60)])
+    assert code == 0 and messages == f"saved {2 * minutes}:00.000 with 0 cuts\n", messages
+    shutil.rmtree("unbroken")
+    return peak
+
+
 def check_same_memory(short, long):
     assert 0 < long <= short + 1024, f"memory grew from {short} KB to {long} KB"
 
@@ -172,6 +181,7 @@ def check_broken_input():
 ten_minutes, hour = check_lesson(10), check_lesson(60)
 check_same_memory(ten_minutes, hour)
 check_same_memory(check_busy_lesson(1000), check_busy_lesson(200_000))
+check_same_memory(check_long_lines(1), check_long_lines(10))
 check_largest_input()
 check_reach()
 check_stop()
