@@ -220,6 +220,16 @@ pub fn Recorder.retake(edit self, rule: PauseRule) -> Cut? {
 
   @sound.drop_from(instant)
   @heard = proof_only(@heard[..instant])
+
+  // Edits are in order, so none that was undone came before the cut.
+  prove every number, keystroke in old @history() {
+    (number < @history().size) == (keystroke.instant < instant)
+  }
+
+  prove every number, each in (old @kept()).edits {
+    each.instant == (old @history())[number].instant
+  }
+
   Cut { instant, samples, edits: edits_before - @keystrokes.end() }
 }
 

@@ -31,6 +31,8 @@ pub type Recording {
   // The lesson's writer has been given exactly what has drained.
   claim @lesson.added == @recorder.written
 
+  claim every method { @rule == old @rule }
+
 // Creates all the files now, so that a problem with one doesn't wait until the lesson is over.
 pub fn Recording.start(folder: Path, rate: Rate, rule: PauseRule) -> Recording {
   claim if succeeds {
