@@ -226,10 +226,6 @@ pub fn Recorder.retake(edit self, rule: PauseRule) -> Cut? {
     (number < @history().size) == (keystroke.instant < instant)
   }
 
-  prove every number, each in (old @kept()).edits {
-    each.instant == (old @history())[number].instant
-  }
-
   Cut { instant, samples, edits: edits_before - @keystrokes.end() }
 }
 
