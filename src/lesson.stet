@@ -45,6 +45,8 @@ pub type Writer {
 
 // Fails if there's already a file at the path.
 pub fn Writer.create(path: Path, rate: Rate) -> Writer {
+  claim if succeeds { result.waiting() == 0 }
+
   var writer = Writer { file: io.create_new(path, replacing: none), last_sync: Clock.monotonic() }
   writer.block.extend(magic)
   put_record(edit writer.block, 'R', u32(rate).le_bytes())
@@ -74,6 +76,8 @@ pub fn Writer.add(edit self, piece: Piece) {
 
 // Makes all that has been added durable.
 pub fn Writer.save(edit self) {
+  claim if succeeds { @waiting() == 0 }
+
   @write_block()
   @sync()
 }
