@@ -44,21 +44,38 @@ An hour at 48 kHz records in under a second, in about 22 MB of memory. A retake 
 5 ms to find its pause.
 
 ## What's proved
-These hold of the recorder in memory (src/recorder.stet), for every call that returns:
+The proofs begin with a parsed event (`Recording.handle`), and end where pieces of the lesson are
+handed to the file's writer (`lesson.Writer.add`). They cover the calls that return, and most of
+them suppose that no write has failed.
+- Each sound and each edit is added to the end of the lesson, as it was given. An edit is only
+  refused if it's outside the text or would make it too long.
 - A retake chooses the latest pause that's still held. If there's none, it changes nothing.
 - It removes all the sound and all the edits from one instant on, and leaves what came before.
 - It never takes back a sample or an edit that has drained.
-- Replaying the edits that weren't taken back gives exactly the editor's text.
-- Sound and edits drain together, and hearing more sound only drains what no longer fits.
+- By the end, the writer has been given all that wasn't taken back and nothing else, once and in
+  order, with each edit at its instant.
+- Replaying those edits gives exactly the editor's text, and that text is written to `final.txt`.
+- The rings have room for 60 s of sound, 65,536 edits and 2,097,152 characters, and never change
+  size. Sound and edits drain together, and during a session only as far as it takes to make room.
+- The writer keeps less than 64 KiB waiting after each piece, and decoding samples undoes encoding
+  them.
+- No index, sum or requirement can fail in src/recording.stet, the recorder, its rings, its text or
+  the search for a pause. They panic only if a count passes 2^56. That leaves out the writer and the
+  session's reader.
 
 The compiler also checks that the program only creates files and adds to their ends.
 
 ## What's only tested
-- That what drains reaches the file once, in order and intact, and so that replaying the *file* gives
-  `final.txt`. The recorder is compared with a model that keeps everything, and an hour's lesson is
-  compared sample by sample.
-- Reading sessions, turning seconds into samples, the list of cuts, and playback.
-- Fixed memory: an hour's peak is compared with that of ten minutes.
-- Signals, crashes, power cuts, a full disk, and two recorders in one folder.
+- That the writer's bytes read back as the pieces that it was given, and so that replaying the
+  *file* gives `final.txt`. An hour's lesson is compared sample by sample, and edits are tried at a
+  block's end.
+- Reading options and sessions, passing each event on, the list of cuts, and playback.
+- That the whole process's memory is fixed. Its peak is compared between short and long runs: of an
+  ordinary lesson, of up to 200,000 retakes, and of single lines of sound. This needs Linux's /proc.
+- That a power cut spares what was written over a second earlier, and its rows in `cuts.csv`. The
+  disk is a simulated one.
+- Signals, crashes, a stalled or full disk, input that breaks off, and two recorders in one folder.
 
-Playback checks each record's checksum as it runs.
+## What's checked as it runs
+- Each edit is checked against the text, when it's recorded and again when it's played.
+- Playback checks each record's checksum and size, and the end mark.
