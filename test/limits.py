@@ -166,6 +166,26 @@ def check_stop():
     check_text("stopped", "olá")
 
 
+def expect_saved_at_signal(process, folder):
+    process.terminate()
+    try:
+        assert process.wait(timeout=30) == -signal.SIGTERM
+    finally:
+        process.kill()
+    check_text(folder, "olá")
+
+
+def check_stop_with_backlog():
+    """A stuck retake button leaves minutes of searching in the input that's already been read."""
+    # The comment makes the reader's chunks grow to their full size first.
+    start = insert(0, "olá") + b"#" * 200_000 + b"\nsilence 1m\n"
+    pathlib.Path("stuck button").write_bytes(start + b"retake\n" * 100_000)
+    command = [PROGRAM, "record", "backlog", "stuck button", "--rate", "384000"]
+    with subprocess.Popen(command, stderr=subprocess.PIPE) as process:
+        assert b"refused" in process.stderr.readline()
+        expect_saved_at_signal(process, "backlog")
+
+
 def check_broken_input():
     ours, theirs = socket.socketpair()
     ours.sendall(insert(0, "olá") + b"speech 5s\n")
@@ -185,5 +205,6 @@ check_same_memory(check_long_lines(1), check_long_lines(10))
 check_largest_input()
 check_reach()
 check_stop()
+check_stop_with_backlog()
 check_broken_input()
 print(f"peak memory: {ten_minutes} KB for ten minutes, and {hour} KB for an hour")
