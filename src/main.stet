@@ -10,7 +10,7 @@ import ./pauses { Level, PauseRule }
 import ./pcm { Rate }
 import ./playback { Unplayable }
 import ./recording { Recording }
-import ./session { BadLine, Session }
+import ./session { BadLine, Event, Session }
 
 // Files are only created and added to. Nothing is overwritten, shortened, renamed or removed.
 claim never uses files except [
@@ -21,6 +21,9 @@ claim never uses files except [
   io.File.sync,
   io.sync_parent,
 ]
+
+// A signal is looked for before each event, so no backlog of them can use up the time to save.
+claim before Recording.handle(_, _) inside pass_on { session.should_stop returned false }
 
 const bad_input = 1
 const file_trouble = 2
@@ -77,11 +80,7 @@ type Unwritable { cause: io.Error }
 // Returns the exit code. Trouble with the session ends it, but what came before can still be saved,
 // so this only fails if the lesson can't be written.
 fn feed(edit events: Session, edit running: Recording) -> u8 {
-  events.each_event(event => {
-    tasks.uncanceled(forever, () => running.handle(event)) catch io.Error(cause) {
-      fail Unwritable { cause }
-    }
-  }) catch e {
+  events.each_event(event => pass_on(event, edit running)) catch e {
     return match e {
       BadLine(problem) => report(bad_input, "line {events.line}: {problem.message}")
       BadEdit(problem) => report(bad_input, "line {events.line}: {problem.message}")
@@ -91,6 +90,12 @@ fn feed(edit events: Session, edit running: Recording) -> u8 {
   }
 
   0
+}
+
+fn pass_on(event: Event, edit running: Recording) {
+  tasks.uncanceled(forever, () => running.handle(event)) catch io.Error(cause) {
+    fail Unwritable { cause }
+  }
 }
 
 fn report(exit_code: u8, message: Str) -> u8 {

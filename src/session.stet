@@ -82,12 +82,14 @@ fn Session.simulate_sound<E>(self, duration: [u8], level: i16, visit: fn(Event) 
   var left = count
   while left > 0 {
     // One line can stand for hours, so this is where a stop has to be noticed.
-    if not tasks.yield_now() { fail io.Error { path: @input.name, reason: :canceled } }
+    if should_stop() { fail io.Error { path: @input.name, reason: :canceled } }
     samples = block.first_items(left)
     visit(:sound(samples))
     left -= samples.size
   }
 }
+
+fn should_stop() -> Bool { not tasks.yield_now() }
 
 fn split_word(text: [u8]) -> ([u8], [u8]) {
   end = text.find_where(byte => byte.is_space()) else text.size
