@@ -23,7 +23,7 @@ claim never uses files except [
 ]
 
 // A signal is looked for before each event, so no backlog of them can use up the time to save.
-claim before Recording.handle(_, _) inside pass_on { session.should_stop returned false }
+claim before Recording.handle(_, _) inside pass_on { should_stop returned false }
 
 const bad_input = 1
 const file_trouble = 2
@@ -77,6 +77,8 @@ fn record(folder: Path, input: Path?, options: Record) -> u8 {
 // A failure to write the lesson, as opposed to one to read the session.
 type Unwritable { cause: io.Error }
 
+type Stopped {}
+
 // Returns the exit code. Trouble with the session ends it, but what came before can still be saved,
 // so this only fails if the lesson can't be written.
 fn feed(edit events: Session, edit running: Recording) -> u8 {
@@ -85,6 +87,7 @@ fn feed(edit events: Session, edit running: Recording) -> u8 {
       BadLine(problem) => report(bad_input, "line {events.line}: {problem.message}")
       BadEdit(problem) => report(bad_input, "line {events.line}: {problem.message}")
       io.Error(cause) => if tasks.is_canceled() { 0 } else { report(file_trouble, "{cause}") }
+      Stopped(_) => 0
       Unwritable(failure) => fail failure.cause
     }
   }
@@ -93,10 +96,13 @@ fn feed(edit events: Session, edit running: Recording) -> u8 {
 }
 
 fn pass_on(event: Event, edit running: Recording) {
+  if should_stop() { fail Stopped {} }
   tasks.uncanceled(forever, () => running.handle(event)) catch io.Error(cause) {
     fail Unwritable { cause }
   }
 }
+
+fn should_stop() -> Bool { not tasks.yield_now() }
 
 fn report(exit_code: u8, message: Str) -> u8 {
   io.report(exit_code, "retake: {system.unquoted_line(message)}")

@@ -315,10 +315,13 @@ test "a full disk is reported" with scenarios {
   })
 }
 
+const opening: List<Text> = ["samples 0 0 9000", `insert 0 "x"`, "retake", `insert 0 "a"`]
+
 // Returns a session whose lesson has this many samples, at a thousand a second.
-fn session_of(samples: Int) -> Text {
-  if samples == 0 { return "" }
-  "samples 0 0 9000\ninsert 0 \"x\"\nretake\ninsert 0 \"a\"\nspeech {samples - 2}ms\n"
+fn session_of(samples: Int) -> Text { "{opening.join("\n")}\nspeech {samples - 2}ms\n" }
+
+fn files_in(folder: Str) -> List<List<u8>?> {
+  ["lesson.rec", "cuts.csv", "final.txt"].map(name => read_file_bytes("{folder}/{name}"))
 }
 
 test "whatever fails, a lesson is complete, or plays its start and says so" with scenarios {
@@ -336,9 +339,17 @@ test "whatever fails, a lesson is complete, or plays its start and says so" with
     expect player.wait_for_exit(1m) == 0
     samples = (player.stdout_bytes().size - 44) / 2
     expect samples == 100_000 or result.exit_code == 143 or result.stderr.contains("standard input")
-    expect run_command("record expected {options}", input: session_of(samples)).exit_code == 0
-    for name in ["lesson.rec", "cuts.csv", "final.txt"] {
-      expect read_file_bytes("out/{name}") == read_file_bytes("expected/{name}")
+    sessions: List<Text> = if samples > 3 {
+      [session_of(samples)]
+    } else {
+      List.filled_by(opening.size + 1, lines => opening[..lines].join("\n"))
     }
+
+    expected = List.filled_by(sessions.size, i => {
+      expect run_command("record expected{i} {options}", input: sessions[i]).exit_code == 0
+      files_in("expected{i}")
+    })
+
+    expect expected.has(files_in("out"))
   })
 }

@@ -2,7 +2,6 @@
 // for each event. README.md lists the lines.
 import io
 import json
-import tasks
 import time
 import ./document { Edit }
 import ./pcm { Rate }
@@ -81,15 +80,11 @@ fn Session.simulate_sound<E>(self, duration: [u8], level: i16, visit: fn(Event) 
 
   var left = count
   while left > 0 {
-    // One line can stand for hours, so this is where a stop has to be noticed.
-    if should_stop() { fail io.Error { path: @input.name, reason: :canceled } }
     samples = block.first_items(left)
     visit(:sound(samples))
     left -= samples.size
   }
 }
-
-fn should_stop() -> Bool { not tasks.yield_now() }
 
 fn split_word(text: [u8]) -> ([u8], [u8]) {
   end = text.find_where(byte => byte.is_space()) else text.size
