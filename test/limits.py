@@ -1,5 +1,6 @@
 #!/usr/bin/env python3
 """Runs the built program, $PROGRAM, on long sessions and on the largest input that it allows."""
+import fcntl
 import hashlib
 import json
 import os
@@ -186,6 +187,21 @@ def check_stop_with_backlog():
         expect_saved_at_signal(process, "backlog")
 
 
+def check_stop_with_unread_messages():
+    """Standard error is full, as a terminal is after Ctrl-S, when a retake has to be reported."""
+    unread, messages = os.pipe()
+    os.write(messages, bytes(fcntl.fcntl(messages, fcntl.F_GETPIPE_SZ)))
+    pathlib.Path("stumble").write_bytes(insert(0, "olá") + b"silence 1s\nspeech 1s\nretake\n")
+    with subprocess.Popen([PROGRAM, "record", "unread", "stumble"], stderr=messages) as process:
+        # The cut is listed just before it's reported.
+        cuts = pathlib.Path("unread/cuts.csv")
+        while process.poll() is None and not (cuts.exists() and "48000" in cuts.read_text()):
+            time.sleep(0.01)
+        expect_saved_at_signal(process, "unread")
+    os.close(unread)
+    os.close(messages)
+
+
 def check_broken_input():
     ours, theirs = socket.socketpair()
     ours.sendall(insert(0, "olá") + b"speech 5s\n")
@@ -206,5 +222,6 @@ check_largest_input()
 check_reach()
 check_stop()
 check_stop_with_backlog()
+check_stop_with_unread_messages()
 check_broken_input()
 print(f"peak memory: {ten_minutes} KB for ten minutes, and {hour} KB for an hour")
