@@ -25,6 +25,10 @@ claim never uses files except [
 // A signal is looked for before each event, so no backlog of them can use up the time to save.
 claim before Recording.handle(_, _) inside pass_on { should_stop returned false }
 
+// No message can hold up that save either. A write to `Stderr` waits for its reader forever, but a
+// line of the log gives up soon after a signal.
+claim never uses Stderr
+
 const bad_input = 1
 const file_trouble = 2
 
