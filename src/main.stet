@@ -70,7 +70,7 @@ fn record(folder: Path, input: Path?, options: Record) -> u8 {
   // A signal stops the reading, but never a write, so the last minute is still saved.
   (exit_code, received) = sockets.until_signal([:int, :term, :hup], time_to_save, () => {
     code = feed(edit events, edit running)
-    tasks.uncanceled(forever, () => io.print_error(running.finish()))
+    tasks.uncanceled(forever, () => Log.line(system.unquoted_line(running.finish())))
     code
   })
 

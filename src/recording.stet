@@ -2,6 +2,7 @@
 must only panic explicitly
 
 import io
+import system
 import ./document { BadEdit }
 import ./lesson
 import ./pauses { PauseRule }
@@ -117,15 +118,17 @@ fn Recording.retake(edit self) {
   elapsed = Size.of(@recorder.now() + @samples_removed) else panic("a session is under 5,000 years")
   session_time = @timestamp(elapsed)
   cut = @recorder.retake(@rule) else {
-    io.print_error("{session_time} retake refused: there's no earlier pause left to go back to")
+    tell("{session_time} retake refused: there's no earlier pause left to go back to")
     return
   }
 
   @cut_count += 1
   @samples_removed += cut.samples
   @cuts.add("{session_time},{@timestamp(cut.instant)},{cut.instant},{cut.samples},{cut.edits}\n")
-  io.print_error("{session_time} {@describe(cut)}")
+  tell("{session_time} {@describe(cut)}")
 }
+
+fn tell(message: Str) { Log.line(system.unquoted_line(message)) }
 
 fn Recording.describe(self, cut: Cut) -> Text {
   edits = cut.edits.with_noun("edit", "edits")
