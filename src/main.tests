@@ -251,6 +251,24 @@ test "a power cut spares what was written over a second earlier, and its cuts" w
   })
 }
 
+test "a power cut long after a retake spares what had drained, and the cut" with scenarios {
+  with_tool(() => {
+    process = start_command("record out --rate 1000")
+    process.type_text("speech 50s\nsilence 1s\nspeech 50s\nretake\n")
+
+    // Nothing more drains until the minute has filled again.
+    for _ in 0..40 {
+      process.type_text("speech 1s\n")
+      wait(1s)
+    }
+
+    drained = lesson_in("out")
+    scenarios.power_loss()
+    expect drained.size > 64_000 and lesson_in("out").size == drained.size
+    expect read_file("out/cuts.csv") == "{cuts_header}1:41.000,0:51.000,51000,50000,0\n"
+  })
+}
+
 test "of two recorders in one folder, one records and the other is refused" with scenarios {
   with_tool(() => {
     command = "record out stumble --rate 100"
