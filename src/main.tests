@@ -269,6 +269,36 @@ test "a power cut long after a retake spares what had drained, and the cut" with
   })
 }
 
+// What arrives in a quarter of a second.
+table Burst   | lines: Str {
+  nothing     | ""
+  word        | "speech 250ms\n"
+  whole_block | "speech 33s\n"
+  keystroke   | "insert 0 \"a\"\n"
+  short_cut   | "silence 1s\nspeech 10ms\nretake\n"
+  long_cut    | "silence 1s\nspeech 50s\nretake\n"
+}
+
+type Bursts = List<Burst> where it.size <= 12
+
+test "at any pace, a power cut spares all that was in the files a second earlier" (bursts: Bursts)
+    with scenarios {
+  with_tool(() => {
+    process = start_command("record out --rate 1000")
+    process.type_text("speech 60s\n")
+    var written = List<(List<u8>, List<u8>)>()
+    for burst in bursts {
+      process.type_text(burst.lines)
+      wait(250ms)
+      written.push((lesson_in("out"), cuts_in("out")))
+    }
+
+    scenarios.power_loss()
+    (old_lesson, old_cuts) = written.get(written.size - 5) else return
+    expect lesson_in("out").starts_with(old_lesson) and cuts_in("out").starts_with(old_cuts)
+  })
+}
+
 test "of two recorders in one folder, one records and the other is refused" with scenarios {
   with_tool(() => {
     command = "record out stumble --rate 100"
