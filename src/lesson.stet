@@ -28,26 +28,23 @@ const max_body_size = 4 + 4 * document.max_chars
 
 // At 48 kHz, this is two thirds of a second of sound.
 const block_size = 1 << 16
-const sync_interval = 1s
 
 // Collects records in `block`, and adds it to the file when it's full. The newest samples wait in
 // `sound`, so that neighboring pieces share a record however small they are.
 //
 // `added` exists only in proofs. It's all the pieces that `add` has accepted.
 pub type Writer {
-  file: io.File,
+  file: read io.File,
   block: List<u8> = [],
   sound: List<u8> = [],
-  last_sync: MonotonicTime,
-  pub readonly sync_count: Size = 0,
   pub readonly added: ProofOnly<Timeline> = proof_only(timeline.empty()),
 }
 
-// Fails if there's already a file at the path.
-pub fn Writer.create(path: Path, rate: Rate) -> Writer {
+// Begins a lesson in a file that has just been created.
+pub fn Writer.start(file: io.File, rate: Rate) -> Writer {
   claim if succeeds { result.waiting() == 0 }
 
-  var writer = Writer { file: io.create_new(path, replacing: none), last_sync: Clock.monotonic() }
+  var writer = Writer { file }
   writer.block.extend(magic)
   put_record(edit writer.block, 'R', u32(rate).le_bytes())
   writer.save()
@@ -79,7 +76,7 @@ pub fn Writer.save(edit self) {
   claim if succeeds { @waiting() == 0 }
 
   @write_block()
-  @sync()
+  @file.sync()
 }
 
 // Marks the lesson as complete. Nothing may be added after this.
@@ -115,21 +112,13 @@ fn Writer.close_sound(edit self) {
 }
 
 fn Writer.write_if_full(edit self) {
-  if @room() > 0 { return }
-  @write_block()
-  if Clock.monotonic() - @last_sync >= sync_interval { @sync() }
+  if @room() <= 0 { @write_block() }
 }
 
 fn Writer.write_block(edit self) {
   @close_sound()
   @file.add(@block)
   @block.clear()
-}
-
-fn Writer.sync(edit self) {
-  @file.sync()
-  @last_sync = Clock.monotonic()
-  @sync_count += 1
 }
 
 fn put_record(edit out: List<u8>, kind: u8, body: [u8]) {

@@ -6,7 +6,8 @@ with Fs, Disk, FileInfo, FileControl = FakeDisk.new()
 
 fn encode(items: [Item]) -> List<u8> {
   io.remove("lesson")
-  var writer = Writer.create("lesson", 8000)
+  file = io.create_new("lesson", replacing: none)
+  var writer = Writer.start(file, 8000)
   for item in items {
     match item {
       :sample(sample) => writer.add(:sound([sample]))
@@ -65,7 +66,8 @@ test "what's written reads back the same" (steps: List<Step>) {
 
 test "sound that spans blocks gives the same file, however it arrives" {
   samples = List.filled_by(block_size + 7, i => i16.wrap(i))
-  var writer = Writer.create("at once", 8000)
+  file = io.create_new("at once", replacing: none)
+  var writer = Writer.start(file, 8000)
   writer.add(:sound(samples))
   writer.finish()
   items = items_of(:sound(samples))
@@ -82,14 +84,16 @@ test "an edit keeps its place in the sound, wherever a block ends" {
     :change(:delete(4, 5)),
   ]
 
-  var writer = Writer.create("lesson", 8000)
+  file = io.create_new("lesson", replacing: none)
+  var writer = Writer.start(file, 8000)
   for piece in pieces { writer.add(piece) }
   writer.finish()
   expect decode(io.read("lesson")) == (pieces.flat_map(items_of), none)
 }
 
 test "edits reach the file even if no sound comes between them" {
-  var writer = Writer.create("lesson", 8000)
+  file = io.create_new("lesson", replacing: none)
+  var writer = Writer.start(file, 8000)
   for _ in 0..70 { writer.add(:change(insert(0, "a".repeat(1000)))) }
   expect io.read("lesson").size > 65_536
 }
@@ -130,10 +134,4 @@ test "the first record has to be a rate" {
 
 test "a size that no record can have is refused without reading on" {
   expect decode(concat([magic, record('R', [1, 0, 0, 0]), "S", [5, 0, 0x40, 0]])).1 == :damaged(22)
-}
-
-test "an existing file is never replaced" {
-  bytes = encode(example())
-  expect Writer.create("lesson", 8000) fails io.Error { reason: :exists, .. }
-  expect io.read("lesson") == bytes
 }

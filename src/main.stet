@@ -9,7 +9,7 @@ import ./lesson { BadLesson }
 import ./pauses { Level, PauseRule }
 import ./pcm { Rate }
 import ./playback { Unplayable }
-import ./recording { Recording }
+import ./recording { Files, Recording }
 import ./session { BadLine, Event, Session }
 
 // Files are only created and added to. Nothing is overwritten, shortened, renamed or removed.
@@ -65,11 +65,12 @@ fn record(folder: Path, input: Path?, options: Record) -> u8 {
   }
 
   var events = Session.new(io.reader_or_stdin(input), options.rate)
-  var running = Recording.start(folder, options.rate, rule)
+  files = Files.create(folder)
+  var running = Recording.start(files, options.rate, rule)
 
   // A signal stops the reading, but never a write, so the last minute is still saved.
   (exit_code, received) = sockets.until_signal([:int, :term, :hup], time_to_save, () => {
-    code = feed(edit events, edit running)
+    code = tasks.cancel_when(() => feed(edit events, edit running), () => files.keep_synced())
     tasks.uncanceled(forever, () => Log.line(system.unquoted_line(running.finish())))
     code
   })

@@ -363,6 +363,17 @@ test "a full disk is reported" with scenarios {
   })
 }
 
+test "a sync that fails ends the session at once, and is reported" with scenarios {
+  with_tool(() => {
+    process = start_command("record out --rate 100")
+    process.type_text("{stumble}\n")
+    wait(100ms)
+    scenarios.main_host().edit_disk((edit disk) => disk.failing_syncs = 1)
+    expect process.wait_for_exit(1s) == 2
+    expect process.stderr().contains("retake: \"out/lesson.rec\": ")
+  })
+}
+
 const opening: List<Text> = ["samples 0 0 9000", `insert 0 "x"`, "retake", `insert 0 "a"`]
 
 // Returns a session whose lesson has this many samples, at a thousand a second.

@@ -4,8 +4,8 @@ import ./recorder { Piece }
 
 with Fs, Disk, FileInfo, FileControl = FakeDisk.new()
 
-fn start_lesson(pieces: [Piece]) -> lesson.Writer {
-  var writer = lesson.Writer.create("lesson", 8000)
+fn start_lesson(file: io.File, pieces: [Piece]) -> lesson.Writer {
+  var writer = lesson.Writer.start(file, 8000)
   for piece in pieces { writer.add(piece) }
   writer.save()
   writer
@@ -13,13 +13,15 @@ fn start_lesson(pieces: [Piece]) -> lesson.Writer {
 
 test "an edit that doesn't fit the text is reported, and not skipped" {
   bad = each(insert(3, "!"), :delete(1, 2))
-  var writer = start_lesson([:change(insert(0, "oi")), :change(bad)])
+  file = io.create_new("lesson", replacing: none)
+  var writer = start_lesson(file, [:change(insert(0, "oi")), :change(bad)])
   writer.finish()
   expect write_text(io.open("lesson"), none, _ => {}) fails :bad_edit
 }
 
 test "a WAV file has the size that it states, even if the lesson grows meanwhile" {
-  var writer = start_lesson([:sound([1, 2])]), wav = List<u8>()
+  file = io.create_new("lesson", replacing: none)
+  var writer = start_lesson(file, [:sound([1, 2])]), wav = List<u8>()
   expect write_wav(io.open("lesson"), bytes => {
     if wav.is_empty() {
       writer.add(:sound([3]))

@@ -3,6 +3,7 @@ must only panic explicitly
 
 import io
 import system
+import tasks
 import ./document { BadEdit }
 import ./lesson
 import ./pauses { PauseRule }
@@ -13,15 +14,50 @@ import ./timeline
 
 pub const held_time = 1m
 
+// A write is on the disk within a second, as long as the syncs take less than the other half.
+const sync_interval = 500ms
+
 const cuts_header = "session_time,lesson_time,lesson_sample,samples_removed,edits_reversed\n"
+
+// A recording borrows these, so that another task can sync them meanwhile.
+pub type Files { lesson: io.File, cuts: io.File, final_text: io.File }
+
+// Creates all the files now, so that a problem with one doesn't wait until the lesson is over.
+pub fn Files.create(folder: Path) -> Files {
+  io.make_folders(folder)
+  if not io.list_names(folder).is_empty() { fail io.error(folder, :not_empty) }
+
+  lesson_path: Path = "{folder}/lesson.rec"
+  files = Files {
+    lesson: io.create_new(lesson_path, replacing: none),
+    cuts: io.create_new("{folder}/cuts.csv", replacing: none),
+    final_text: io.create_new("{folder}/final.txt", replacing: none),
+  }
+
+  io.sync_parent(lesson_path)
+  files
+}
+
+// Syncs by the clock, since the next write may be a long time coming. Returns once it's canceled,
+// or a sync fails. Every later sync of that file then fails too, so `Recording.finish` reports it.
+pub fn Files.keep_synced(self) {
+  while tasks.sleep(sync_interval) is :woke {
+    tasks.uncanceled(forever, () => {
+      @lesson.sync()
+      @cuts.sync()
+    }) catch _ {
+      return
+    }
+  }
+}
 
 pub type Recording {
   rate: Rate,
   rule: PauseRule,
   recorder: Recorder,
   lesson: lesson.Writer,
-  cuts: io.File,
-  final_text: io.File,
+  cuts: read io.File,
+  final_text: read io.File,
   cut_count: Size = 0,
   samples_removed: Size = 0,
 }
@@ -34,28 +70,20 @@ pub type Recording {
 
   claim every method { @rule == old @rule }
 
-// Creates all the files now, so that a problem with one doesn't wait until the lesson is over.
-pub fn Recording.start(folder: Path, rate: Rate, rule: PauseRule) -> Recording {
+pub fn Recording.start(files: Files, rate: Rate, rule: PauseRule) -> Recording {
   claim if succeeds {
     result.recorder.kept() == timeline.empty() and result.rule == rule
   }
 
-  io.make_folders(folder)
-  if not io.list_names(folder).is_empty() { fail io.error(folder, :not_empty) }
-
-  lesson_path: Path = "{folder}/lesson.rec"
-  recording = Recording {
+  files.cuts.add(cuts_header)
+  Recording {
     rate,
     rule,
     recorder: Recorder.new(Capacity { samples: pcm.samples_in(held_time, rate) }),
-    lesson: lesson.Writer.create(lesson_path, rate),
-    cuts: io.create_new("{folder}/cuts.csv", replacing: none),
-    final_text: io.create_new("{folder}/final.txt", replacing: none),
+    lesson: lesson.Writer.start(files.lesson, rate),
+    cuts: files.cuts,
+    final_text: files.final_text,
   }
-
-  recording.cuts.add(cuts_header)
-  io.sync_parent(lesson_path)
-  recording
 }
 
 pub fn Recording.handle(edit self, event: Event) fails BadEdit | io.Error {
@@ -77,7 +105,6 @@ pub fn Recording.handle(edit self, event: Event) fails BadEdit | io.Error {
 
   claim if event is :retake { is_retaken(old @recorder, @recorder, old @rule) }
 
-  syncs_before = @lesson.sync_count
   match event {
     :sound(samples) => @recorder.hear(samples, piece => {
       invariant @lesson.added == @recorder.written
@@ -94,10 +121,6 @@ pub fn Recording.handle(edit self, event: Event) fails BadEdit | io.Error {
     }
     :retake => @retake()
   }
-
-  // The list of cuts is as safe from a power cut as the lesson, and a retake never waits for a
-  // sync.
-  if @lesson.sync_count > syncs_before { @cuts.sync() }
 }
 
 // Whether the lesson was cut back to the latest pause that was held, or left alone if none was.
