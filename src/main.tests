@@ -351,6 +351,21 @@ test "if there's no room for final.txt, the held minute is still saved" with sce
   })
 }
 
+test "if a cut can't be listed, the held minute is still saved" with scenarios {
+  with_tool(() => {
+    process = start_command("record out --rate 100")
+    process.type_text("insert 0 \"oi\"\nsilence 1s\nspeech 1s\ninsert 2 \"!\"\n")
+    wait(100ms)
+    scenarios.main_host().edit_disk((edit disk) => disk.failing_changes = [0])
+    process.type_text("retake\n")
+    expect process.wait_for_exit(1s) == 2
+      and process.stderr().contains("retake: \"out/cuts.csv\": ")
+    replayed = run_command("text out/lesson.rec")
+    expect replayed.exit_code == 1 and replayed.stdout == "oi"
+    expect read_file("out/final.txt") == "oi"
+  })
+}
+
 test "a full disk is reported" with scenarios {
   with_tool(() => {
     process = start_command("record out --rate 100")
