@@ -366,6 +366,36 @@ test "if a cut can't be listed, the held minute is still saved" with scenarios {
   })
 }
 
+test "whichever write or sync fails, only one of the lesson's own costs the held minute"
+    with scenarios {
+  with_tool(() => {
+    held = "insert 0 \"oi\"\nsilence 1s\nspeech 1s\ninsert 2 \"!\"\n"
+    expect record_into("whole", "{held}retake\n").exit_code == 0
+    process = start_command("record out --rate 100")
+    process.type_text(held)
+    wait(100ms)
+
+    // The last choice lets them all through, which shows that none is left untried.
+    successes = each(0..=20)
+    scenarios.main_host().edit_disk((edit disk) => disk.failing_changes = [successes])
+    process.type_text("retake\n")
+    wait(600ms)
+    process.close_input()
+    exit_code = process.wait_for_exit(1m)
+    has_failed = scenarios.main_host().edit_disk((edit disk) => disk.failing_changes.pop() is none)
+    if successes == 20 or not has_failed {
+      expect exit_code == 0 and files_in("out") == files_in("whole")
+      return
+    }
+
+    expect exit_code == 2
+    if process.stderr().contains("retake: \"out/lesson.rec\": ") { return }
+    whole = lesson_in("whole")
+    end_mark_size = 9
+    expect lesson_in("out") == whole[..whole.size - end_mark_size]
+  })
+}
+
 test "a full disk is reported" with scenarios {
   with_tool(() => {
     process = start_command("record out --rate 100")

@@ -164,6 +164,10 @@ pub fn Recording.finish(edit self) -> Text {
   // The lesson's writer has got all that wasn't taken back.
   claim if succeeds { @lesson.added == old @recorder.kept() }
 
+  // Trouble with another file doesn't stop that, or stop the writer from saving it.
+  claim lesson.Writer.add failed _
+    or (@lesson.added == old @recorder.kept() and lesson.Writer.save called)
+
   // Replaying its edits gives the editor's text, and that's what goes in final.txt.
   claim if succeeds {
     timeline.text_after(@lesson.added.edits) == old @recorder.text.chars()
