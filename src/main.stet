@@ -9,7 +9,7 @@ import ./lesson { BadLesson }
 import ./pauses { Level, PauseRule }
 import ./pcm { Rate }
 import ./playback { Unplayable }
-import ./recording { Files, Recording }
+import ./recording { Files, Recording, UnlistedCut }
 import ./session { BadLine, Event, Session }
 
 // Files are only created and added to. Nothing is overwritten, shortened, renamed or removed.
@@ -93,6 +93,7 @@ fn feed(edit events: Session, edit running: Recording) -> u8 {
       BadEdit(problem) => report(bad_input, "line {events.line}: {problem.message}")
       io.Error(cause) => if tasks.is_canceled() { 0 } else { report(file_trouble, "{cause}") }
       Stopped(_) => 0
+      UnlistedCut(_) => file_trouble
       Unwritable(failure) => fail failure.cause
     }
   }

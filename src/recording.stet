@@ -60,6 +60,7 @@ pub type Recording {
   final_text: read io.File,
   cut_count: Size = 0,
   samples_removed: Size = 0,
+  cuts_failure: io.Error? = none,
 }
   // It holds a minute, with the room for typing that NOTES.md promises, however long it runs.
   claim @recorder.room()
@@ -86,7 +87,10 @@ pub fn Recording.start(files: Files, rate: Rate, rule: PauseRule) -> Recording {
   }
 }
 
-pub fn Recording.handle(edit self, event: Event) fails BadEdit | io.Error {
+// A cut was made, but couldn't be added to cuts.csv. `finish` still saves the lesson, and says why.
+pub data UnlistedCut {}
+
+pub fn Recording.handle(edit self, event: Event) fails BadEdit | UnlistedCut | io.Error {
   // A sound or an edit is added to the end of the lesson, and nothing else changes.
   claim if succeeds and event is :sound(samples) {
     @recorder.kept() == (old @recorder.kept()).followed_by(:sound(samples))
@@ -135,7 +139,7 @@ spec fn is_retaken(before: Recorder, after: Recorder, rule: PauseRule) -> Bool {
   }
 }
 
-fn Recording.retake(edit self) {
+fn Recording.retake(edit self) fails UnlistedCut {
   claim is_retaken(old @recorder, @recorder, old @rule)
 
   elapsed = Size.of(@recorder.now() + @samples_removed) else panic("a session is under 5,000 years")
@@ -147,8 +151,10 @@ fn Recording.retake(edit self) {
 
   @cut_count += 1
   @samples_removed += cut.samples
-  @cuts.add("{session_time},{@timestamp(cut.instant)},{cut.instant},{cut.samples},{cut.edits}\n")
+  row = "{session_time},{@timestamp(cut.instant)},{cut.instant},{cut.samples},{cut.edits}\n"
+  @cuts.add(row) catch cause { @cuts_failure = cause }
   tell("{session_time} {@describe(cut)}")
+  if @cuts_failure is not none { fail UnlistedCut {} }
 }
 
 fn tell(message: Str) { Log.line(system.unquoted_line(message)) }
@@ -190,6 +196,7 @@ pub fn Recording.finish(edit self) -> Text {
   @lesson.save()
   @final_text.add(@recorder.text.text())
   @final_text.sync()
+  if @cuts_failure is some(cause) { fail cause }
   @cuts.sync()
   @lesson.finish()
   summary
