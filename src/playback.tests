@@ -11,12 +11,14 @@ fn start_lesson(file: io.File, pieces: [Piece]) -> lesson.Writer {
   writer
 }
 
-test "an edit that doesn't fit the text is reported, and not skipped" {
+test "an edit that doesn't fit is reported, and the text before it is written" {
   bad = each(insert(3, "!"), :delete(1, 2))
   file = io.create_new("lesson", replacing: none)
-  var writer = start_lesson(file, [:change(insert(0, "oi")), :change(bad)])
+  var writer = start_lesson(file, [:change(insert(0, "oi")), :change(bad), :change(insert(0, "?"))])
   writer.finish()
-  expect write_text(io.open("lesson"), none, _ => {}) fails :bad_edit
+  var text = List<u8>()
+  expect write_text(io.open("lesson"), none, bytes => text.extend(bytes)) fails :bad_edit
+  expect text == "oi".bytes
 }
 
 test "a WAV file has the size that it states, even if the lesson grows meanwhile" {
