@@ -35,3 +35,33 @@ test "a WAV file has the size that it states, even if the lesson grows meanwhile
 
   expect wav[40..] == [4, 0, 0, 0, 1, 0, 2, 0]
 }
+
+type Fault = torn | garbled | misfit | unreadable
+
+test "whatever the fault, all that comes before it is played" {
+  file = io.create_new("lesson", replacing: none)
+  var writer = start_lesson(file, [:change(insert(0, "oi")), :sound([1, 2])])
+  fault_at = file.size()
+  fault = each(Fault.all)
+
+  // This record is too long for the reader's first chunk.
+  writer.add(:change(insert(if fault is :misfit { 3 } else { 0 }, "a".repeat(10_000))))
+  writer.finish()
+  edit bytes = Fs.files.get("lesson") else panic("it was just written")
+  if fault is :torn { bytes.truncate(fault_at + 100) }
+  if fault is :garbled { bytes[fault_at + 100] = 0 }
+
+  // Each pass looks up the size and reads one chunk, before the read that fails.
+  calls_that_work: List<Int> = if fault is :unreadable { [2, 2] } else { [] }
+  input = io.open("lesson")
+  var text = List<u8>(), wav = List<u8>()
+  Fs.failing_calls = calls_that_work
+  expect write_text(input, none, part => text.extend(part)) fails _
+  expect text == "oi".bytes
+
+  // The sound doesn't depend on what the edits mean.
+  if fault is :misfit { return }
+  Fs.failing_calls = calls_that_work
+  expect write_wav(input, part => wav.extend(part)) fails _
+  expect wav == wav_header(2, 8000) + [1, 0, 2, 0]
+}
