@@ -156,7 +156,7 @@ pub fn Reader.open(file: io.File) -> Reader {
 }
 
 // Visits the pieces in order. It fails at the first fault, after visiting all that came before it.
-pub fn Reader.each_piece<E>(take self, visit: fn(Piece) fails E) {
+pub fn Reader.each_piece<E>(take self, visit: fn(Piece) fails E | io.Error) {
   loop {
     damaged = BadLesson.damaged(@input.position())
     (kind, body) = read_record(edit @input)

@@ -1,9 +1,9 @@
 // Gets the text and the sound back out of a lesson file.
 //
-// If the file is unfinished or damaged, both write what they can recover, and then fail.
+// If the file is unfinished, damaged or unreadable, both write what they can, and then fail.
 import io
 import ./document { Document }
-import ./lesson { BadLesson }
+import ./lesson
 import ./pcm { Rate }
 
 pub table Unplayable | message: Str {
@@ -15,46 +15,47 @@ pub table Unplayable | message: Str {
 pub fn write_text(file: io.File, until: Duration?, write: fn([u8]) fails io.Error) {
   reader = lesson.Reader.open(file)
   last_instant = until.map(time => pcm.samples_in(time, reader.rate))
-  var text = Document.new(), now = 0, fault: BadLesson? = none
+  var text = Document.new(), now = 0
   reader.each_piece(piece => match piece {
     :sound(samples) => now += samples.size
     :change(change) => if now <= (last_instant else now) {
       if text.refusal(change) is not none { fail Unplayable.bad_edit }
       text.apply(change)
     }
-  }) catch BadLesson(found) {
-    fault = found
+  }) catch fault {
+    write(text.text())
+    fail fault
   }
 
   write(text.text())
-  if fault is some(found) { fail found }
 }
 
 // A WAV file begins with its size, so this reads the lesson twice.
 pub fn write_wav(file: io.File, write: fn([u8]) fails io.Error) {
   reader = lesson.Reader.open(file)
-  rate = reader.rate
-  var count = 0, fault: BadLesson? = none
-  reader.each_piece(piece => if piece is :sound(samples) {
-    count += samples.size
-  }) catch BadLesson(found) {
-    fault = found
+  var count = 0
+  reader.each_piece(piece => if piece is :sound(samples) { count += samples.size }) catch fault {
+    write_first_samples(file, count, write)
+    fail fault
   }
 
-  write(wav_header(count, rate))
+  write_first_samples(file, count, write)
+}
 
-  // A lesson that's still being recorded may have grown since it was counted.
+// Whatever follows those samples is ignored, since a lesson that's still being recorded may have
+// grown since it was counted.
+fn write_first_samples(file: io.File, count: Size, write: fn([u8]) fails io.Error) {
+  reader = lesson.Reader.open(file)
+  write(wav_header(count, reader.rate))
   var left = count, bytes = List<u8>()
-  lesson.Reader.open(file).each_piece(piece => if piece is :sound(samples) {
+  reader.each_piece(piece => if piece is :sound(samples) {
     bytes.clear()
     pcm.encode(samples.first_items(left), edit bytes)
     write(bytes)
     left -= bytes.size / 2
-  }) catch BadLesson(found) {
-    fault = fault else found
+  }) catch fault {
+    if left > 0 { fail fault }
   }
-
-  if fault is some(found) { fail found }
 }
 
 fn wav_header(sample_count: Size, rate: Rate) -> List<u8> {

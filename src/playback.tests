@@ -36,6 +36,17 @@ test "a WAV file has the size that it states, even if the lesson grows meanwhile
   expect wav[40..] == [4, 0, 0, 0, 1, 0, 2, 0]
 }
 
+test "a failure to write any part of a WAV file is reported" {
+  file = io.create_new("lesson", replacing: none)
+  var writer = start_lesson(file, [:sound([1]), :change(insert(0, "a")), :sound([2])])
+  writer.finish()
+  var writes_left = each(0..3)
+  expect write_wav(io.open("lesson"), _ => {
+    if writes_left == 0 { fail io.error("wav", :full) }
+    writes_left -= 1
+  }) fails io.Error { reason: :full, .. }
+}
+
 type Fault = torn | garbled | misfit | unreadable
 
 test "whatever the fault, all that comes before it is played" {
@@ -51,8 +62,8 @@ test "whatever the fault, all that comes before it is played" {
   if fault is :torn { bytes.truncate(fault_at + 100) }
   if fault is :garbled { bytes[fault_at + 100] = 0 }
 
-  // Each pass looks up the size and reads one chunk, before the read that fails.
-  calls_that_work: List<Int> = if fault is :unreadable { [2, 2] } else { [] }
+  // Each pass reads one chunk, before the read that fails.
+  calls_that_work: List<Int> = if fault is :unreadable { [1, 1] } else { [] }
   input = io.open("lesson")
   var text = List<u8>(), wav = List<u8>()
   Fs.failing_calls = calls_that_work
