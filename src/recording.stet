@@ -100,6 +100,9 @@ pub fn Recording.handle(edit self, event: Event) fails BadEdit | UnlistedCut | i
     @recorder.kept() == (old @recorder.kept()).followed_by(:change(change))
   }
 
+  // Nothing leaves a retake's reach except by these two, which only drain to make room.
+  claim never uses recorder.hand_over except [Recorder.hear, Recorder.change_text]
+
   // An edit is only refused if it doesn't fit the text, and then nothing is lost.
   claim if fails BadEdit(_) {
     event is :change(change)
