@@ -40,8 +40,8 @@ The folder has to be new or empty.
 
 It exits with 1 for a mistake in a session or a lesson, and 2 for a bad option or trouble with a file.
 
-An hour at 48 kHz records in under a second, in about 22 MB of memory. A retake takes at most about
-5 ms to find its pause.
+An hour at 48 kHz records in under a second, in about 22 MB of memory. The longest line that a
+session may have briefly takes about 100 MB more. A retake takes at most about 5 ms to find its pause.
 
 ## What's proved
 The proofs begin with a parsed event (`Recording.handle`), and end where pieces of the lesson are
@@ -55,6 +55,10 @@ them suppose that no write has failed.
 - By the end, the writer has been given all that wasn't taken back and nothing else, once and in
   order, with each edit at its instant.
 - Replaying those edits gives exactly the editor's text, and that text is written to `final.txt`.
+  That the file has that name, and holds nothing else, is only tested.
+- Once the last minute is being saved, trouble with another file can't stop that. That a session
+  gets that far is only tested.
+- A check for a signal comes before each event. That the check notices one is only tested.
 - The rings have room for 60 s of sound, 65,536 edits and 2,097,152 characters, and never change
   size. Sound and edits drain together, and during a session only as far as it takes to make room.
 - The writer keeps less than 64 KiB waiting after each piece, and decoding samples undoes encoding
@@ -63,19 +67,23 @@ them suppose that no write has failed.
   the search for a pause. They panic only if a count passes 2^56. That leaves out the writer and the
   session's reader.
 
-The compiler also checks that the program only creates files and adds to their ends.
+The compiler also checks that the program only creates files and adds to their ends, and that it
+never uses the call for standard error that a signal can't interrupt.
 
 ## What's only tested
 - That the writer's bytes read back as the pieces that it was given, and so that replaying the
   *file* gives `final.txt`. An hour's lesson is compared sample by sample, and edits are tried at a
   block's end.
-- Reading options and sessions, passing each event on, the list of cuts, and playback.
+- Reading options and sessions, passing each event on, the list of cuts, and playback. Random
+  sessions go through the built program, and all that it writes and plays is compared with a model.
 - That the whole process's memory is fixed. Its peak is compared between short and long runs: of an
   ordinary lesson, of up to 200,000 retakes, and of single lines of sound. This needs Linux's /proc.
 - That a power cut spares what was written over a second earlier, and its rows in `cuts.csv`. The
-  disk is a simulated one.
-- Signals, crashes, a stalled or full disk, input that breaks off, and two recorders in one folder.
+  disk is a simulated one with quick syncs, and the input comes at any pace.
+- Signals, even with a backlog of input or with messages that nobody reads.
+- Crashes, a stalled or full disk, a failure of each write and sync from a retake on, input that
+  breaks off, and two recorders in one folder.
 
 ## What's checked as it runs
-- Each edit is checked against the text, when it's recorded and again when it's played.
+- Each edit is checked against the text, when it's recorded and again when `text` replays it.
 - Playback checks each record's checksum and size, and the end mark.

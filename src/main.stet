@@ -82,6 +82,7 @@ fn record(folder: Path, input: Path?, options: Record) -> u8 {
 // A failure to write the lesson, as opposed to one to read the session.
 type Unwritable { cause: io.Error }
 
+// A signal has come, or a sync has failed.
 type Stopped {}
 
 // Returns the exit code. Trouble with the session ends it, but what came before can still be saved,
@@ -108,6 +109,7 @@ fn pass_on(event: Event, edit running: Recording) {
   }
 }
 
+// This also gives the task that syncs its turn.
 fn should_stop() -> Bool { not tasks.yield_now() }
 
 fn report(exit_code: u8, message: Str) -> u8 {
