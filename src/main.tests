@@ -94,6 +94,30 @@ test "each cut is listed, at a session time that counts all that was taken back"
   })
 }
 
+test "an edit at the cut's instant stays, and isn't counted" with scenarios {
+  with_tool(() => {
+    input = """
+      silence 1s
+      insert 0 "x"
+      speech 1s
+      insert 1 "eror"
+      retake
+      insert 1 " = "
+      speech 1s
+      retake
+      """
+
+    expect record_into("out", input).stderr
+      == "0:02.000 took back 0:01.000 and 1 edit, to 0:01.000\n"
+        + "0:03.000 took back 0:01.000 and 0 edits, to 0:01.000\n"
+        + "saved 0:01.000 with 2 cuts\n"
+    expect read_file("out/cuts.csv")
+      == "{cuts_header}0:02.000,0:01.000,100,100,1\n0:03.000,0:01.000,100,100,0\n"
+    expect read_file("out/final.txt") == "x = "
+    expect run_command("text out/lesson.rec") == CommandResult { stdout: "x = " }
+  })
+}
+
 test "by default, a pause is 300 ms within 1000 of zero" with scenarios {
   with_tool(() => {
     input = "samples 1000 -1000 1000 1001 0 0 1001\nretake"

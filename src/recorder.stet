@@ -22,7 +22,7 @@ pub data Capacity {
   letters: Size = 2 * document.max_chars,  // This is enough to replace the longest text.
 } where samples > 0 and keystrokes > 0 and letters >= text > 0
 
-// What a retake took back: everything from `instant` on.
+// What a retake took back: the sample at `instant`, and all that came after it.
 pub data Cut { instant: Size, samples: Size, edits: Size }
 
 // The last two fields exist only in proofs. `heard` is every sample that hasn't been taken back,
@@ -189,7 +189,7 @@ pub fn Recorder.retake(edit self, rule: PauseRule) -> Cut? {
 
   claim if result is none { identical(self, old self) }
 
-  // It removes all the sound and all the edits from one instant on, and nothing else.
+  // It removes all the sound and all the edits after one instant, and nothing else.
   claim if result is some(cut) {
     @now() == cut.instant
       and @kept().is_cut_from(old @kept(), cut.instant)
@@ -197,7 +197,7 @@ pub fn Recorder.retake(edit self, rule: PauseRule) -> Cut? {
       and cut.edits == (old @history()).size - @history().size
       and @history() == (old @history())[..@history().size]
       and every number, keystroke in old @history() {
-        (number < @history().size) == (keystroke.instant < cut.instant)
+        (number < @history().size) == (keystroke.instant <= cut.instant)
       }
   }
 
@@ -214,7 +214,7 @@ pub fn Recorder.retake(edit self, rule: PauseRule) -> Cut? {
   instant = try rule.latest_end(@sound)
   samples = @now() - instant
   edits_before = @keystrokes.end()
-  while not @keystrokes.is_empty() and @keystrokes.instant(@keystrokes.end() - 1) >= instant {
+  while not @keystrokes.is_empty() and @keystrokes.instant(@keystrokes.end() - 1) > instant {
     @undo_keystroke()
   }
 
@@ -223,7 +223,7 @@ pub fn Recorder.retake(edit self, rule: PauseRule) -> Cut? {
 
   // Edits are in order, so none that was undone came before the cut.
   prove every number, keystroke in old @history() {
-    (number < @history().size) == (keystroke.instant < instant)
+    (number < @history().size) == (keystroke.instant <= instant)
   }
 
   Cut { instant, samples, edits: edits_before - @keystrokes.end() }

@@ -54,13 +54,15 @@ test "a retake keeps what was typed during the pause, and reverses the rest" {
   rig.hear([50, 1])
   rig.change_text(insert(0, "ação"))
   rig.hear([2])
-  rig.change_text(:delete(1, 2))  // This is at the very instant of the cut.
-  rig.hear([60, 70])
-  rig.change_text(insert(0, "x"))
-  expect rig.recorder.retake(rule) == Cut { instant: 3, samples: 2, edits: 2 }
-  expect rig.recorder.text.text() == "ação"
+  rig.change_text(insert(0, "x"))  // This is at the very instant of the cut.
+  rig.hear([60])
+  rig.change_text(:delete(2, 2))
+  rig.hear([70])
+  expect rig.recorder.retake(rule) == Cut { instant: 3, samples: 2, edits: 1 }
+  expect rig.recorder.text.text() == "xação"
   rig.finish()
-  expect rig.written == [:sample(50), :sample(1), :change(insert(0, "ação")), :sample(2)]
+  expect rig.written
+    == [:sample(50), :sample(1), :change(insert(0, "ação")), :sample(2), :change(insert(0, "x"))]
 }
 
 test "each further retake goes back one more pause" {
@@ -134,7 +136,7 @@ fn Model.retake(edit self) -> Cut? {
 
   for i in reverse 2..samples.size {
     if samples[i].1 > 9 and samples[i - 1].1 <= 9 and samples[i - 2].1 <= 9 {
-      removed = @lesson.split_off(samples[i - 1].0 + 1)
+      removed = @lesson.split_off(samples[i].0)
       return Cut {
         instant: count_samples(@lesson),
         samples: count_samples(removed),

@@ -26,10 +26,11 @@ pub spec fn text_after(edits: [TimedEdit]) -> [Char] {
   document.edited(text_after(edits[..edits.size - 1]), last.change)
 }
 
-// Whether it's what is left of `whole` when all the sound and all the edits from an instant on go.
+// Whether it's what is left of `whole` when all the sound and all the edits after an instant go.
+// An edit at that very instant came before the first sample that goes, so it stays.
 pub spec fn Timeline.is_cut_from(self, whole: Timeline, instant: Int) -> Bool {
   @samples.size == instant
     and @samples.is_prefix_of(whole.samples)
     and @edits.is_prefix_of(whole.edits)
-    and every number, each in whole.edits { (number < @edits.size) == (each.instant < instant) }
+    and every number, each in whole.edits { (number < @edits.size) == (each.instant <= instant) }
 }

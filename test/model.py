@@ -44,7 +44,7 @@ class Model:
             self.refusals += 1
             return
         edits = 0
-        while self.earlier_texts and self.earlier_texts[-1][0] >= cut:
+        while self.earlier_texts and self.earlier_texts[-1][0] > cut:
             _, self.text = self.earlier_texts.pop()
             edits += 1
         removed = len(self.sound) - cut
