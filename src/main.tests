@@ -118,6 +118,47 @@ test "an edit at the cut's instant stays, and isn't counted" with scenarios {
   })
 }
 
+test "a first sentence can be taken back, and the starter code stays" with scenarios {
+  with_tool(() => {
+    input = """
+      insert 0 "# aula\\n"
+      speech 1s
+      insert 7 "pirnt"
+      speech 1500ms
+      retake
+      speech 2s
+      insert 7 "print"
+      """
+
+    expect run_command("record aula", input: input) == CommandResult {
+      stderr: "0:02.500 took back 0:02.500 and 1 edit, to 0:00.000\nsaved 0:02.000 with 1 cut\n",
+    }
+
+    expect read_file("aula/cuts.csv") == "{cuts_header}0:02.500,0:00.000,0,120000,1\n"
+    expect run_command("text aula/lesson.rec") == CommandResult { stdout: "# aula\nprint" }
+  })
+}
+
+test "a first minute can be taken back whole, and so can the next try" with scenarios {
+  with_tool(() => {
+    input = "speech 1m\nretake\nsilence 125ms\nspeech 2s\nretake\n"
+    expect run_command("record aula", input: input) == CommandResult {
+      stderr: "1:00.000 took back 1:00.000 and 0 edits, to 0:00.000\n"
+        + "1:02.125 took back 0:02.000 and 0 edits, to 0:00.125\n"
+        + "saved 0:00.125 with 2 cuts\n",
+    }
+  })
+}
+
+test "one sample more than a minute puts the start out of reach" with scenarios {
+  with_tool(() => {
+    expect run_command("record aula", input: "speech 1m\nsamples 9000\nretake\n") == CommandResult {
+      stderr: "1:00.000 retake refused: there's no earlier pause left to go back to\n"
+        + "saved 1:00.000 with 0 cuts\n",
+    }
+  })
+}
+
 test "by default, a pause is 300 ms within 1000 of zero" with scenarios {
   with_tool(() => {
     input = "samples 1000 -1000 1000 1001 0 0 1001\nretake"

@@ -13,11 +13,21 @@ test "a gap between words is too short" { expect search([0, 0, 0, 99, 0, 0, 99])
 
 test "silence only counts once speech follows it" {
   expect search([0, 0, 0, 99, 0, 0, 0, 0]) == 3
-  expect search([99, 0, 0, 0, 0]) is none
+  expect search([99, 99, 0, 0, 0, 0], written: 1) is none
+  expect search(List.filled(each(1..=4), i16(0))) is none
   expect search([]) is none
 }
 
-test "the start of the lesson isn't a pause" { expect search([99, 99]) is none }
+test "the quiet before the first loud sample is a pause, however short" {
+  expect search([99, 99]) == 0
+  expect search([0, 99, 0, 0, 99]) == 1
+  expect search([99, 0, 0, 0, 0]) == 0
+}
+
+test "a short pause at the start is lost once any sound has drained" {
+  expect search([0, 0, 99], written: each(1, 2)) is none
+  expect search([99, 0, 99], written: 1) is none
+}
 
 test "a pause qualifies while its required length is held" {
   expect search([0, 0, 0, 0, 99], written: 1) == 4
@@ -26,5 +36,5 @@ test "a pause qualifies while its required length is held" {
 
 test "the quiet level is inclusive, on both sides of zero" {
   expect search([10, -10, 10, each(11, -11, -32_768, 32_767)]) == 3
-  expect search([10, each(11, -11), 10, 99]) is none
+  expect search([10, each(11, -11), 10, 99]) == 1
 }

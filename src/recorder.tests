@@ -91,6 +91,19 @@ test "a retake is refused once an edit after the pause has drained early" {
   expect rig.recorder.text.text() == "aaaa"
 }
 
+test "edits made before any sound survive a cut to the start, even if they have drained" {
+  var rig = Rig.new(10)
+  for _ in 0..4 { rig.change_text(insert(0, "a")) }
+  rig.hear([50])
+  rig.change_text(:delete(0, 4))
+  expect rig.written.size == 2
+  expect rig.recorder.retake(rule) == Cut { instant: 0, samples: 1, edits: 1 }
+  expect rig.recorder.retake(rule) is none
+  expect rig.recorder.text.text() == "aaaa"
+  rig.finish()
+  expect rig.written == List.filled(4, Item.change(insert(0, "a")))
+}
+
 // The model keeps the whole lesson in one list, of which the first `written` items are on disk. It
 // never reverses an edit: a retake shortens the list, and the text is replayed from the start.
 type Model { lesson: List<Item> = [], written: Int = 0 }
@@ -134,8 +147,11 @@ fn Model.retake(edit self) -> Cut? {
     if @lesson[index] is :sample(sample) { samples.push((index, sample)) }
   }
 
-  for i in reverse 2..samples.size {
-    if samples[i].1 > 9 and samples[i - 1].1 <= 9 and samples[i - 2].1 <= 9 {
+  first_loud = samples.find_where(each => each.1 > 9)
+  for i in reverse 0..samples.size {
+    is_opening = first_loud == i and count_samples(@lesson[..@written]) == 0
+    follows_quiet = i >= 2 and samples[i - 1].1 <= 9 and samples[i - 2].1 <= 9
+    if samples[i].1 > 9 and (is_opening or follows_quiet) {
       removed = @lesson.split_off(samples[i].0)
       return Cut {
         instant: count_samples(@lesson),

@@ -104,7 +104,8 @@ def check_busy_lesson(rounds):
     kept = insert(0, "ç") + b"delete 0 1\n"
     # A ring's pages only count once they've been touched, so this goes all the way round first.
     warm_up = (insert(0, "a" * 32) + b"delete 0 32\n") * 40_000
-    session = [warm_up, *[refused + taken_back + kept] * rounds]
+    # The extra second puts the lesson's start out of the first retake's reach.
+    session = [warm_up, b"speech 1s\n", *[refused + taken_back + kept] * rounds]
     code, messages, peak = record("busy", session, "--rate", "1")
     assert code == 0 and messages.endswith(f"with {rounds:,} cuts\n"), messages[-200:]
     assert messages.count("refused") == rounds
@@ -159,7 +160,7 @@ def check_reach():
 def check_stop():
     command = [PROGRAM, "record", "stopped"]
     with subprocess.Popen(command, stdin=subprocess.PIPE, stderr=subprocess.PIPE) as process:
-        process.stdin.write(insert(0, "olá") + b"speech 5s\nretake\n")
+        process.stdin.write(b"speech 1m\n" + insert(0, "olá") + b"speech 5s\nretake\n")
         process.stdin.flush()
         assert b"refused" in process.stderr.readline()
         process.terminate()

@@ -34,12 +34,14 @@ class Model:
         self.text = self.text[:at] + typed + self.text[at + erased :]
 
     def retake(self):
+        loud = [abs(sample) > self.quiet_level for sample in self.sound]
         cut, quiet = None, 0
+        if self.drained == 0 and any(loud):
+            cut = loud.index(True)
         for instant in range(self.drained, len(self.sound)):
-            is_loud = abs(self.sound[instant]) > self.quiet_level
-            if is_loud and quiet >= self.pause:
+            if loud[instant] and quiet >= self.pause:
                 cut = instant
-            quiet = 0 if is_loud else quiet + 1
+            quiet = 0 if loud[instant] else quiet + 1
         if cut is None:
             self.refusals += 1
             return
