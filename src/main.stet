@@ -42,9 +42,10 @@ type Command =
   | wav(lesson: cli.File)  // print a lesson's sound as a WAV file
 
 data Record {
-  rate: Rate = 48_000,         // samples a second
-  pause: PauseLength = 300ms,  // the shortest quiet that counts as a pause
-  quiet_level: Level = 1000,   // the loudest sample that counts as quiet
+  rate: Rate = 48_000,              // samples a second
+  pause: PauseLength = 300ms,       // the shortest quiet that counts as a pause
+  quiet_level: Level = 1000,        // the loudest sample that counts as quiet
+  min_speech: SpeechLength = 20ms,  // the least loud sound after a pause that counts as speech
 }
 
 data Replay {
@@ -54,6 +55,9 @@ data Replay {
 type LessonTime = Duration where it >= 0s, "can't be negative"
 type PauseLength = Duration where 0s < it < recording.held_time, "must be between 0s and 1m"
 
+type SpeechLength = Duration
+  where 0s <= it < recording.held_time, "must be at least 0s and under 1m"
+
 Command is cli.Cli
 Record is cli.Cli
 Replay is cli.Cli
@@ -62,6 +66,7 @@ fn record(folder: Path, input: Path?, options: Record) -> u8 {
   rule = PauseRule {
     length: pcm.samples_in(options.pause, options.rate),
     quiet_level: options.quiet_level,
+    min_speech: pcm.samples_in(options.min_speech, options.rate),
   }
 
   var events = Session.new(io.reader_or_stdin(input), options.rate)

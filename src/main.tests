@@ -179,6 +179,84 @@ test "the options say what counts as a pause" with scenarios {
   })
 }
 
+test "a retake sees past the click of its own key" with scenarios {
+  with_tool(() => {
+    input = """
+      speech 2s
+      silence 1s
+      insert 0 "x = "
+      speech 1s
+      insert 4 "eror"
+      silence 1s
+      samples 5000 -4000 2000
+      silence 40ms
+      retake
+      """
+
+    expect run_command("record aula", input: input) == CommandResult {
+      stderr: "0:05.040 took back 0:02.040 and 1 edit, to 0:03.000\nsaved 0:03.000 with 1 cut\n",
+    }
+
+    expect read_file("aula/cuts.csv") == "{cuts_header}0:05.040,0:03.000,144000,97923,1\n"
+    expect run_command("text aula/lesson.rec") == CommandResult { stdout: "x = " }
+  })
+}
+
+test "by default, speech is 20 ms of loud samples between one pause and the next" with scenarios {
+  with_tool(() => {
+    input = """
+      speech 2s
+      silence 1s
+      speech 10ms
+      silence 299ms
+      speech 10ms
+      silence 1s
+      speech 19ms
+      silence 300ms
+      speech 19ms
+      retake
+      """
+
+    expect run_command("record aula", input: input) == CommandResult {
+      stderr: "0:04.657 took back 0:01.657 and 0 edits, to 0:03.000\nsaved 0:03.000 with 1 cut\n",
+    }
+  })
+}
+
+test "with --min-speech 0s, one loud sample is enough" with scenarios {
+  with_tool(() => {
+    input = "speech 2s\nsilence 1250ms\nsamples 5000\nsilence 40ms\nretake\n"
+    expect run_command("record aula --min-speech 0s", input: input) == CommandResult {
+      stderr: "0:03.290 took back 0:00.040 and 0 edits, to 0:03.250\nsaved 0:03.250 with 1 cut\n",
+    }
+  })
+}
+
+test "--min-speech is rounded up to whole samples" with scenarios {
+  with_tool(() => {
+    (option, row) = each(("20ms", "0:01.030,103,2"), ("21ms", "0:00.000,0,105"))
+    input = "speech 30ms\nsilence 1s\nspeech 20ms\nretake"
+    expect run_command("record out --rate 100 --min-speech {option}", input: input).exit_code == 0
+    expect read_file("out/cuts.csv") == "{cuts_header}0:01.050,{row},0\n"
+  })
+}
+
+test "--min-speech is at least 0s and under 1m" with scenarios {
+  with_tool(() => {
+    for option in ["-1us", "1m", "1h", "soon"] {
+      result = run_command("record out --min-speech {option}")
+      expect result.exit_code == 2 and result.stderr.contains("--min-speech")
+      expect read_file("out/cuts.csv") is none
+    }
+
+    expect run_command(
+      "record out --rate 100 --min-speech 59.999999s",
+      input: "speech 1m\nretake",
+    ).exit_code == 0
+    expect read_file("out/cuts.csv") == "{cuts_header}1:00.000,0:00.000,0,6000,0\n"
+  })
+}
+
 test "a mistake ends the session, and what came before it is saved" with scenarios {
   with_tool(() => {
     good = "insert 0 \"oi\"\nspeech 1s\n"
@@ -303,7 +381,7 @@ test "a power cut spares what was written over a second earlier, and its cuts" w
     rounds = each(5..10)
     var written = List<(List<u8>, List<u8>)>()
     for _ in 0..rounds {
-      process.type_text("speech 32s\nsilence 1s\nspeech 10ms\nretake\n")
+      process.type_text("speech 32s\nsilence 1s\nspeech 20ms\nretake\n")
       wait(260ms)
       written.push((lesson_in("out"), cuts_in("out")))
     }
@@ -340,7 +418,7 @@ table Burst   | lines: Str {
   word        | "speech 250ms\n"
   whole_block | "speech 33s\n"
   keystroke   | "insert 0 \"a\"\n"
-  short_cut   | "silence 1s\nspeech 10ms\nretake\n"
+  short_cut   | "silence 1s\nspeech 20ms\nretake\n"
   long_cut    | "silence 1s\nspeech 50s\nretake\n"
 }
 
@@ -495,7 +573,7 @@ fn files_in(folder: Str) -> List<List<u8>?> {
 
 test "whatever fails, a lesson is complete, or plays its start and says so" with scenarios {
   with_tool(() => {
-    options = "--rate 1000 --pause 2ms"
+    options = "--rate 1000 --pause 2ms --min-speech 0s"
     result = simulate(() => run_command("record out {options}", input: session_of(100_000)))
     scenarios.power_loss()
     replayed = run_command("text out/lesson.rec")

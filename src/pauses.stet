@@ -10,7 +10,9 @@ pub type Level = Int where 0 <= it <= 32_767
 
 // A pause is at least `length` samples in a row, none of them further from zero than `quiet_level`.
 // The quiet before the lesson's first loud sample is one too, even if there's none.
-pub data PauseRule { length: Size, quiet_level: Level } where length > 0
+//
+// It qualifies if `min_speech` loud samples come before the next one. Fewer are just a click.
+pub data PauseRule { length: Size, quiet_level: Level, min_speech: Size } where length > 0
 
 fn PauseRule.is_quiet(self, sample: i16) -> Bool { Int(sample).abs() <= @quiet_level }
 
@@ -23,17 +25,59 @@ pub spec fn PauseRule.ends_at(self, sound: Ring<i16>, instant: Int) -> Bool {
     and every earlier in quiet_from..instant { -@quiet_level <= sound.at(earlier) <= @quiet_level }
 }
 
-// Returns the latest instant at which speech resumed after a pause.
+// Whether a pause that's still held ends at this instant, and enough speech follows it. The next
+// pause has no loud samples, so counting up to its end is the same as counting up to its start.
+pub spec fn PauseRule.qualifies_at(self, sound: Ring<i16>, instant: Int) -> Bool {
+  @ends_at(sound, instant)
+    and @loud_count(sound, instant, @next_end(sound, instant + 1)) >= @min_speech
+}
+
+// The first instant from this one on at which a pause ends, or the sound does.
+spec fn PauseRule.next_end(self, sound: Ring<i16>, from: Int) -> Int {
+  claim from <= result <= max(from, sound.end)
+  claim result >= sound.end or @ends_at(sound, result)
+  claim every instant in from..result { not @ends_at(sound, instant) }
+
+  if from >= sound.end or @ends_at(sound, from) { from } else { @next_end(sound, from + 1) }
+}
+
+// How many of the held samples in `from..to` are loud.
+spec fn PauseRule.loud_count(self, sound: Ring<i16>, from: Int, to: Int) -> Int {
+  if to <= from { return 0 }
+  is_loud =
+    sound.start < to <= sound.end and not (-@quiet_level <= sound.at(to - 1) <= @quiet_level)
+  @loud_count(sound, from, to - 1) + if is_loud { 1 } else { 0 }
+}
+
+// Returns the end of the latest pause that qualifies.
 pub fn PauseRule.latest_end(self, sound: Ring<i16>) -> Size? {
-  claim if result is some(instant) { @ends_at(sound, instant) }
+  claim if result is some(instant) { @qualifies_at(sound, instant) }
   claim every instant in sound.start..sound.end {
+    if @qualifies_at(sound, instant) { result is some(chosen) and instant <= chosen }
+  }
+
+  var until = sound.end
+  while @last_loud(sound, until) is some(last) {
+    pause_end = try @end_before(sound, last)
+    if @has_speech(sound, pause_end, last + 1) { return pause_end }
+    until = @pause_start(pause_end)
+  }
+
+  none
+}
+
+// Returns the end of the last pause before this loud sample, whether or not it qualifies.
+fn PauseRule.end_before(self, sound: Ring<i16>, loud: Size) -> Size? {
+  require sound.start <= loud < sound.end and not @is_quiet(sound.at(loud))
+  claim if result is some(instant) { instant <= loud and @ends_at(sound, instant) }
+  claim every instant in sound.start..=loud {
     if @ends_at(sound, instant) { result is some(chosen) and instant <= chosen }
   }
 
-  var speech = try @last_loud(sound)
+  var speech = loud
   while @pause_start(speech) >= sound.start {
-    invariant sound.start <= speech < sound.end and not @is_quiet(sound.at(speech))
-    invariant every later in speech + 1..sound.end { not @ends_at(sound, later) }
+    invariant sound.start <= speech <= loud and not @is_quiet(sound.at(speech))
+    invariant every later in speech + 1..=loud { not @ends_at(sound, later) }
 
     // A loud sample rules out every instant up to a pause's length after it. Looking at the far end
     // first therefore crosses speech in strides of nearly that length.
@@ -45,6 +89,19 @@ pub fn PauseRule.latest_end(self, sound: Ring<i16>) -> Size? {
 
 // Where the quiet has to begin, at the latest, for a pause to end at this instant.
 fn PauseRule.pause_start(self, end: Size) -> Size { max(end - @length, 0) }
+
+fn PauseRule.has_speech(self, sound: Ring<i16>, from: Size, to: Size) -> Bool {
+  require sound.start <= from < to <= sound.end
+  claim result == (@loud_count(sound, from, to) >= @min_speech)
+
+  var count = 0
+  for instant in from..to {
+    if not @is_quiet(sound.at(instant)) { count += 1 }
+    if count >= @min_speech { return true }
+  }
+
+  false
+}
 
 fn PauseRule.first_loud(self, sound: Ring<i16>, from: Size, to: Size) -> Size? {
   require sound.start <= from <= to <= sound.end
@@ -60,16 +117,17 @@ fn PauseRule.first_loud(self, sound: Ring<i16>, from: Size, to: Size) -> Size? {
   none
 }
 
-fn PauseRule.last_loud(self, sound: Ring<i16>) -> Size? {
+fn PauseRule.last_loud(self, sound: Ring<i16>, until: Size) -> Size? {
+  require sound.start <= until <= sound.end
   claim if result is some(found) {
-    sound.start <= found < sound.end and not @is_quiet(sound.at(found))
+    sound.start <= found < until and not @is_quiet(sound.at(found))
   }
 
-  claim every instant in sound.start..sound.end {
+  claim every instant in sound.start..until {
     if not @is_quiet(sound.at(instant)) { result is some(found) and instant <= found }
   }
 
-  for instant in reverse sound.start..sound.end {
+  for instant in reverse sound.start..until {
     if not @is_quiet(sound.at(instant)) { return instant }
   }
 

@@ -97,9 +97,9 @@ pub proof fn replays_to_text(recorder: Recorder) {
   keystrokes.replays_as_timed(recorder.history())
 }
 
-// Whether a pause that's still held ends at this instant.
+// Whether a qualifying pause that's still held ends at this instant.
 pub spec fn Recorder.has_pause_at(self, rule: PauseRule, instant: Int) -> Bool {
-  rule.ends_at(@sound, instant)
+  rule.qualifies_at(@sound, instant)
 }
 
 pub fn Recorder.new(capacity: Capacity) -> Recorder {
@@ -179,12 +179,12 @@ pub fn Recorder.change_text<E>(edit self, change: Edit, write: fn(Piece) fails E
   @text.apply(change)
 }
 
-// Cuts sound and text back to the latest pause. Returns none if no pause is held.
+// Cuts sound and text back to the latest qualifying pause. Returns none if none is held.
 pub fn Recorder.retake(edit self, rule: PauseRule) -> Cut? {
-  // It chooses the latest pause that's held. If there's none, it changes nothing.
-  claim if result is some(cut) { rule.ends_at(old @sound, cut.instant) }
+  // It chooses the latest qualifying pause that's held. If there's none, it changes nothing.
+  claim if result is some(cut) { rule.qualifies_at(old @sound, cut.instant) }
   claim every instant in old @sound.start..old @sound.end {
-    if rule.ends_at(old @sound, instant) { result is some(cut) and instant <= cut.instant }
+    if rule.qualifies_at(old @sound, instant) { result is some(cut) and instant <= cut.instant }
   }
 
   claim if result is none { identical(self, old self) }

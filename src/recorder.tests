@@ -1,7 +1,7 @@
 import random
 import ./helpers { Item, insert, items_of }
 
-const rule = PauseRule { length: 2, quiet_level: 9 }
+const rule = PauseRule { length: 2, quiet_level: 9, min_speech: 0 }
 
 // A recorder, and all that it has written.
 type Rig { recorder: Recorder, written: List<Item> = [] }
@@ -141,17 +141,20 @@ fn Model.add(edit self, item: Item, window: Int) {
   }
 }
 
-fn Model.retake(edit self) -> Cut? {
+fn Model.retake(edit self, min_speech: Int) -> Cut? {
   var samples = List<(Int, i16)>()
   for index in @written..@lesson.size {
     if @lesson[index] is :sample(sample) { samples.push((index, sample)) }
   }
 
   first_loud = samples.find_where(each => each.1 > 9)
+  var speech = 0
   for i in reverse 0..samples.size {
+    if samples[i].1 <= 9 { continue }
+    speech += 1
     is_opening = first_loud == i and count_samples(@lesson[..@written]) == 0
     follows_quiet = i >= 2 and samples[i - 1].1 <= 9 and samples[i - 2].1 <= 9
-    if samples[i].1 > 9 and (is_opening or follows_quiet) {
+    if (is_opening or follows_quiet) and speech >= min_speech {
       removed = @lesson.split_off(samples[i].0)
       return Cut {
         instant: count_samples(@lesson),
@@ -159,6 +162,8 @@ fn Model.retake(edit self) -> Cut? {
         edits: count_edits(removed),
       }
     }
+
+    if follows_quiet { speech = 0 }
   }
 
   none
@@ -166,9 +171,10 @@ fn Model.retake(edit self) -> Cut? {
 
 type Step = hear(List<Bool>) | pause | speak | type_in(u8, u8) | erase(u8, u8) | retake
 type Window = Int where 1 <= it <= 12
+type MinSpeech = Int where 0 <= it <= 3
 
 // Every sample and letter depends on its step, so that one in the wrong place is noticed.
-fn check_against_model(window: Window, steps: [Step]) {
+fn check_against_model(window: Window, min_speech: MinSpeech, steps: [Step]) {
   var rig = Rig.new(window), model = Model {}
   for number, step in steps {
     var is_loud = List<Bool>(), change: Edit? = none
@@ -185,7 +191,8 @@ fn check_against_model(window: Window, steps: [Step]) {
         from = Int(at) % (size + 1)
         change = :delete(from, Int(count) % (size - from + 1))
       }
-      :retake => expect rig.recorder.retake(rule) == model.retake()
+      :retake =>
+        expect rig.recorder.retake(PauseRule { ..rule, min_speech }) == model.retake(min_speech)
     }
 
     samples = List.filled_by(is_loud.size, i => i16((number + i) % 10 + 10 * Int(is_loud[i])))
@@ -204,8 +211,12 @@ fn check_against_model(window: Window, steps: [Step]) {
   expect rig.written == model.lesson
 }
 
-test "a recorder agrees with a model that keeps everything" (window: Window, steps: List<Step>) {
-  check_against_model(window, steps)
+test "a recorder agrees with a model that keeps everything" (
+  window: Window,
+  min_speech: MinSpeech,
+  steps: List<Step>,
+) {
+  check_against_model(window, min_speech, steps)
 }
 
 test "they also agree in long sessions, in which every ring wraps many times" {
@@ -219,5 +230,5 @@ test "they also agree in long sessions, in which every ring wraps many times" {
     else => :retake
   })
 
-  check_against_model(each(5, 12), steps)
+  check_against_model(each(5, 12), each(0, 2, 3), steps)
 }

@@ -130,7 +130,7 @@ pub fn Recording.handle(edit self, event: Event) fails BadEdit | UnlistedCut | i
   }
 }
 
-// Whether the lesson was cut back to the latest pause that was held, or left alone if none was.
+// Whether the lesson was cut back to the latest qualifying pause, or left alone if none was held.
 spec fn is_retaken(before: Recorder, after: Recorder, rule: PauseRule) -> Bool {
   if after.now() == before.now() {
     identical(after, before)

@@ -142,6 +142,14 @@ def check_largest_input():
     assert code == 1 and "line 1: the line is longer" in messages, messages
 
 
+def check_most_clicks():
+    """A retake passes over a minute in which every other sample is a click with its own pause."""
+    clicks = raw(b"\x00\x00\x00\x40" * 192_000)
+    session = [b"speech 1s\n", *[clicks] * 59, b"retake\n"]
+    code, messages, _ = record("clicks", session, "--rate", "384000", "--pause", "1us")
+    assert code == 0 and "took back 1:00.000 and 0 edits, to 0:00.000" in messages, messages
+
+
 def check_reach():
     """A retake reverses 65,536 edits, or 2,097,152 characters. One more drains its pause early."""
     keystrokes = (insert(0, "ç") + b"delete 0 1\n") * 32_768
@@ -220,6 +228,7 @@ check_same_memory(ten_minutes, hour)
 check_same_memory(check_busy_lesson(1000), check_busy_lesson(200_000))
 check_same_memory(check_long_lines(1), check_long_lines(10))
 check_largest_input()
+check_most_clicks()
 check_reach()
 check_stop()
 check_stop_with_backlog()

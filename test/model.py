@@ -18,8 +18,9 @@ LETTERS = 'aç🐍\n\r\0"\\ #\x7f\xa0\u0301\u2028\ufeff'
 class Model:
     """Keeps the whole lesson, and the text before each edit, so it never reverses one."""
 
-    def __init__(self, rate, pause, quiet_level):
+    def __init__(self, rate, pause, quiet_level, min_speech):
         self.rate, self.pause, self.quiet_level = rate, pause, quiet_level
+        self.min_speech = min_speech
         self.sound, self.text, self.earlier_texts = [], "", []
         self.drained = self.heard = self.refusals = 0
         self.rows = []
@@ -35,13 +36,20 @@ class Model:
 
     def retake(self):
         loud = [abs(sample) > self.quiet_level for sample in self.sound]
-        cut, quiet = None, 0
-        if self.drained == 0 and any(loud):
-            cut = loud.index(True)
-        for instant in range(self.drained, len(self.sound)):
-            if loud[instant] and quiet >= self.pause:
-                cut = instant
-            quiet = 0 if loud[instant] else quiet + 1
+        pauses, quiet_from = [], 0
+        for instant, is_loud in enumerate(loud):
+            if is_loud:
+                if not pauses or instant - quiet_from >= self.pause:
+                    pauses.append((quiet_from, instant))
+                quiet_from = instant + 1
+        cut, next_start = None, len(loud)
+        for start, end in reversed(pauses):
+            is_short = end - start < self.pause
+            is_held = self.drained == 0 if is_short else end - self.pause >= self.drained
+            if is_held and sum(loud[end:next_start]) >= self.min_speech:
+                cut = end
+                break
+            next_start = start
         if cut is None:
             self.refusals += 1
             return
@@ -83,7 +91,9 @@ def draw_event(rng, model):
         return f"insert {at} {json.dumps(typed, ensure_ascii=rng.random() < 0.5)}{end}".encode()
 
     # Lengths and levels lie on either side of each limit.
-    near = rng.choice([0, model.pause, 60 * model.rate - model.pause, rng.randrange(9 * model.rate)])
+    minute = 60 * model.rate
+    limits = [0, model.pause, model.min_speech, minute - model.pause, minute]
+    near = rng.choice([*limits, rng.randrange(9 * model.rate)])
     level = model.quiet_level
     levels = [0, level, -level] if kind == "quiet" else [level + 1, -level - 1, -32_768, 0x0A0D]
     samples = rng.choices(levels, k=max(0, near + rng.randint(-1, 1)))
@@ -102,10 +112,12 @@ def check_session(seed):
     rate = rng.choice([1, 2, 3, 7, 10, 100, 1000])
     pause_ms = rng.choice([1, 300, 1000, 2500, 20_000])
     level = rng.choice([0, 1000, 32_766])
-    model = Model(rate, (pause_ms * rate + 999) // 1000, level)
+    speech_ms = rng.choice([0, 20, 20, 1500, 10_000])
+    model = Model(rate, (pause_ms * rate + 999) // 1000, level, (speech_ms * rate + 999) // 1000)
     session = b"".join(draw_event(rng, model) for _ in range(rng.randrange(80)))
 
     options = f"--rate {rate} --pause {pause_ms}ms --quiet-level {level}".split()
+    options += ["--min-speech", f"{speech_ms}ms"]
     result = subprocess.run([PROGRAM, "record", "out", *options], input=session, capture_output=True)
     assert result.returncode == 0 and result.stderr.count(b"refused") == model.refusals, seed
     assert pathlib.Path("out/cuts.csv").read_text().splitlines()[1:] == model.rows, seed
