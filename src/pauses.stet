@@ -43,10 +43,25 @@ spec fn PauseRule.next_end(self, sound: Ring<i16>, from: Int) -> Int {
 
 // How many of the held samples in `from..to` are loud.
 spec fn PauseRule.loud_count(self, sound: Ring<i16>, from: Int, to: Int) -> Int {
+  decreases max(to - from, 0)
+
   if to <= from { return 0 }
   is_loud =
     sound.start < to <= sound.end and not (-@quiet_level <= sound.at(to - 1) <= @quiet_level)
   @loud_count(sound, from, to - 1) + if is_loud { 1 } else { 0 }
+}
+
+// Counting further loses no loud sample, and counting on through quiet finds no more.
+proof fn counting_further(rule: PauseRule, sound: Ring<i16>, from: Int, near: Int, far: Int) {
+  require sound.start <= from <= near <= far <= sound.end
+  claim rule.loud_count(sound, from, near) <= rule.loud_count(sound, from, far)
+  claim if every instant in near..far { rule.is_quiet(sound.at(instant)) } {
+    rule.loud_count(sound, from, near) == rule.loud_count(sound, from, far)
+  }
+
+  decreases far - near
+
+  if near < far { counting_further(rule, sound, from, near, far - 1) }
 }
 
 // Returns the end of the latest pause that qualifies.
@@ -57,10 +72,19 @@ pub fn PauseRule.latest_end(self, sound: Ring<i16>) -> Size? {
   }
 
   var until = sound.end
+  spec var next = sound.end  // This is the end of the pause that was last passed over, if any.
   while @last_loud(sound, until) is some(last) {
+    invariant sound.start <= until <= next <= sound.end
+    invariant next == sound.end or @ends_at(sound, next)
+    invariant every instant in until..next { @is_quiet(sound.at(instant)) }
+    invariant every later in next..sound.end { not @qualifies_at(sound, later) }
+
     pause_end = try @end_before(sound, last)
+    prove @next_end(sound, pause_end + 1) == next
+    proof counting_further(self, sound, pause_end, last + 1, next)
     if @has_speech(sound, pause_end, last + 1) { return pause_end }
     until = @pause_start(pause_end)
+    spec next = pause_end
   }
 
   none
@@ -96,7 +120,11 @@ fn PauseRule.has_speech(self, sound: Ring<i16>, from: Size, to: Size) -> Bool {
 
   var count = 0
   for instant in from..to {
+    invariant count == @loud_count(sound, from, instant)
+    invariant instant == from or count < @min_speech
+
     if not @is_quiet(sound.at(instant)) { count += 1 }
+    proof counting_further(self, sound, from, instant + 1, to)
     if count >= @min_speech { return true }
   }
 
