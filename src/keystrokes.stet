@@ -60,6 +60,13 @@ pub spec fn replayed(history: [Keystroke]) -> [Char] {
   last.applied_to(replayed(history[..history.size - 1]))
 }
 
+// The text that they make without those that came after the sample at this instant.
+pub spec fn replayed_until(history: [Keystroke], instant: Int) -> [Char] {
+  last = history.last() else return []
+  if last.instant <= instant { return replayed(history) }
+  replayed_until(history[..history.size - 1], instant)
+}
+
 pub proof fn replays_as_timed(history: [Keystroke]) {
   claim replayed(history) == timeline.text_after(history.map(each => each.timed()))
 }

@@ -42,7 +42,7 @@ spec fn PauseRule.next_end(self, sound: Ring<i16>, from: Int) -> Int {
 }
 
 // How many of the held samples in `from..to` are loud.
-spec fn PauseRule.loud_count(self, sound: Ring<i16>, from: Int, to: Int) -> Int {
+pub spec fn PauseRule.loud_count(self, sound: Ring<i16>, from: Int, to: Int) -> Int {
   decreases max(to - from, 0)
 
   if to <= from { return 0 }
@@ -71,6 +71,8 @@ pub fn PauseRule.latest_end(self, sound: Ring<i16>) -> Size? {
     if @qualifies_at(sound, instant) { result is some(chosen) and instant <= chosen }
   }
 
+  claim if result is some(instant) { @loud_count(sound, instant, sound.end) >= @min_speech }
+
   var until = sound.end
   spec var next = sound.end  // This is the end of the pause that was last passed over, if any.
   while @last_loud(sound, until) is some(last) {
@@ -82,6 +84,7 @@ pub fn PauseRule.latest_end(self, sound: Ring<i16>) -> Size? {
     pause_end = try @end_before(sound, last)
     prove @next_end(sound, pause_end + 1) == next
     proof counting_further(self, sound, pause_end, last + 1, next)
+    proof counting_further(self, sound, pause_end, last + 1, sound.end)
     if @has_speech(sound, pause_end, last + 1) { return pause_end }
     until = @pause_start(pause_end)
     spec next = pause_end

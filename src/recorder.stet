@@ -6,7 +6,7 @@
 must only panic explicitly
 
 import ./document { Document, Edit }
-import ./keystrokes { Keystroke, Keystrokes, replayed }
+import ./keystrokes { Keystroke, Keystrokes, replayed, replayed_until }
 import ./pauses { PauseRule }
 import ./ring { Ring }
 import ./timeline { Timeline }
@@ -25,13 +25,15 @@ pub data Capacity {
 // What a retake took back: the sample at `instant`, and all that came after it.
 pub data Cut { instant: Size, samples: Size, edits: Size }
 
-// The last two fields exist only in proofs. `heard` is every sample that hasn't been taken back,
-// held or not, and `written` is all that has been handed to `write`.
+// The last three fields exist only in proofs. `heard` is every sample that hasn't been taken back,
+// held or not, and `texts` has the text as it was when each of them arrived. `written` is all that
+// has been handed to `write`.
 pub type Recorder {
   sound: Ring<i16>,
   keystrokes: Keystrokes,
   pub readonly text: Document,
   heard: ProofOnly<List<i16>> = proof_only([]),
+  texts: ProofOnly<List<List<Char>>> = proof_only([]),
   pub readonly written: ProofOnly<Timeline> = proof_only(timeline.empty()),
 }
   // What has been written is all that's no longer held, once and in order, with each edit at its
@@ -45,6 +47,10 @@ pub type Recorder {
 
   // Replaying the edits that weren't taken back gives exactly the text.
   claim @text.chars() == replayed(@keystrokes.history)
+
+  // The text that a sample arrived to is the one that the edits before it make.
+  claim @texts.size == @heard.size
+  claim every instant, text in @texts { text == replayed_until(@keystrokes.history, instant) }
 
   // Each edit fitted the text that it was made to, so it can be reversed.
   claim every number, keystroke in @keystrokes.history {
@@ -146,6 +152,7 @@ pub fn Recorder.hear<E>(edit self, samples: [i16], write: fn(Piece) fails E) {
     @drain_before(@now() + chunk.size - @sound.capacity(), write)
     @sound.push(chunk)
     @heard = proof_only(@heard + chunk)
+    @texts = proof_only(@texts + chunk.map(_ => @text.chars().list()))
     rest = rest[chunk.size..]
   }
 }
@@ -189,6 +196,11 @@ pub fn Recorder.retake(edit self, rule: PauseRule) -> Cut? {
 
   claim if result is none { identical(self, old self) }
 
+  // It never removes just a click.
+  claim if result is some(cut) {
+    rule.loud_count(old @sound, cut.instant, old @now()) >= rule.min_speech
+  }
+
   // It removes all the sound and all the edits after one instant, and nothing else.
   claim if result is some(cut) {
     @now() == cut.instant
@@ -203,6 +215,9 @@ pub fn Recorder.retake(edit self, rule: PauseRule) -> Cut? {
 
   claim every instant in @sound.start..@now() { @sound.at(instant) == (old @sound).at(instant) }
 
+  // The text is exactly what it was when the first removed sample arrived.
+  claim if result is some(cut) { @text.chars() == (old @texts)[cut.instant] }
+
   // It never takes back a sample or an edit that has been written.
   claim @sound.start == old @sound.start and @keystrokes.start() == old @keystrokes.start()
   claim @written == old @written
@@ -215,11 +230,12 @@ pub fn Recorder.retake(edit self, rule: PauseRule) -> Cut? {
   samples = @now() - instant
   edits_before = @keystrokes.end()
   while not @keystrokes.is_empty() and @keystrokes.instant(@keystrokes.end() - 1) > instant {
+    invariant instant < @now() and @texts[instant] == (old @texts)[instant]
+
     @undo_keystroke()
   }
 
-  @sound.drop_from(instant)
-  @heard = proof_only(@heard[..instant])
+  @cut_sound(instant)
 
   // Edits are in order, so none that was undone came before the cut.
   prove every number, keystroke in old @history() {
@@ -229,17 +245,28 @@ pub fn Recorder.retake(edit self, rule: PauseRule) -> Cut? {
   Cut { instant, samples, edits: edits_before - @keystrokes.end() }
 }
 
+// Takes back the newest keystroke, and the sound that came after it.
 fn Recorder.undo_keystroke(edit self) {
   require not @keystrokes.is_empty()
   claim @history() == (old @history())[..old @keystrokes.end() - 1]
   claim @keystrokes.start() == old @keystrokes.start()
 
   newest = @keystrokes.get(@keystrokes.end() - 1)
+  @cut_sound(newest.instant)
 
   // Reversing it leaves the text that the keystrokes before it made.
   proof keystrokes.backward_restores(newest, replayed(@history()[..@history().size - 1]))
   @text.apply(newest.backward())
   @keystrokes.drop_newest()
+}
+
+fn Recorder.cut_sound(edit self, instant: Size) {
+  require @sound.start <= instant <= @now()
+  proved require every keystroke in @history() { keystroke.instant <= instant }
+
+  @sound.drop_from(instant)
+  @heard = proof_only(@heard[..instant])
+  @texts = proof_only(@texts[..instant])
 }
 
 // Writes all that's still held.
