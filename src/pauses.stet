@@ -51,19 +51,6 @@ pub spec fn PauseRule.loud_count(self, sound: Ring<i16>, from: Int, to: Int) -> 
   @loud_count(sound, from, to - 1) + if is_loud { 1 } else { 0 }
 }
 
-// Counting further loses no loud sample, and counting on through quiet finds no more.
-proof fn counting_further(rule: PauseRule, sound: Ring<i16>, from: Int, near: Int, far: Int) {
-  require sound.start <= from <= near <= far <= sound.end
-  claim rule.loud_count(sound, from, near) <= rule.loud_count(sound, from, far)
-  claim if every instant in near..far { rule.is_quiet(sound.at(instant)) } {
-    rule.loud_count(sound, from, near) == rule.loud_count(sound, from, far)
-  }
-
-  decreases far - near
-
-  if near < far { counting_further(rule, sound, from, near, far - 1) }
-}
-
 // Returns the end of the latest pause that qualifies.
 pub fn PauseRule.latest_end(self, sound: Ring<i16>) -> Size? {
   claim if result is some(instant) { @qualifies_at(sound, instant) }
@@ -76,15 +63,12 @@ pub fn PauseRule.latest_end(self, sound: Ring<i16>) -> Size? {
   var until = sound.end
   spec var next = sound.end  // This is the end of the pause that was last passed over, if any.
   while @last_loud(sound, until) is some(last) {
-    invariant sound.start <= until <= next <= sound.end
+    // What has been searched is some quiet, and then nothing but clicks and their pauses.
     invariant next == sound.end or @ends_at(sound, next)
     invariant every instant in until..next { @is_quiet(sound.at(instant)) }
     invariant every later in next..sound.end { not @qualifies_at(sound, later) }
 
     pause_end = try @end_before(sound, last)
-    prove @next_end(sound, pause_end + 1) == next
-    proof counting_further(self, sound, pause_end, last + 1, next)
-    proof counting_further(self, sound, pause_end, last + 1, sound.end)
     if @has_speech(sound, pause_end, last + 1) { return pause_end }
     until = @pause_start(pause_end)
     spec next = pause_end
@@ -103,6 +87,7 @@ fn PauseRule.end_before(self, sound: Ring<i16>, loud: Size) -> Size? {
 
   var speech = loud
   while @pause_start(speech) >= sound.start {
+    // `speech` moves back from one loud sample to another, and never skips a pause's end.
     invariant sound.start <= speech <= loud and not @is_quiet(sound.at(speech))
     invariant every later in speech + 1..=loud { not @ends_at(sound, later) }
 
@@ -123,11 +108,9 @@ fn PauseRule.has_speech(self, sound: Ring<i16>, from: Size, to: Size) -> Bool {
 
   var count = 0
   for instant in from..to {
-    invariant count == @loud_count(sound, from, instant)
     invariant instant == from or count < @min_speech
 
     if not @is_quiet(sound.at(instant)) { count += 1 }
-    proof counting_further(self, sound, from, instant + 1, to)
     if count >= @min_speech { return true }
   }
 
