@@ -38,6 +38,21 @@ test "a retake is reported, listed and left out of the final text" with scenario
   })
 }
 
+const demo: [u8] = embed "../demo/aula.txt"
+
+test "the demo takes back a slip, as README.md prints it" with scenarios {
+  with_tool(() => {
+    write_file("demo", demo)
+    expect run_command("record aula demo") == CommandResult {
+      stderr: "0:07.600 took back 0:04.000 and 2 edits, to 0:03.600\nsaved 0:06.600 with 1 cut\n",
+    }
+
+    expect run_command("text aula/lesson.rec").stdout
+      == "def saudação(nome):\n    print(f'Olá, \{nome}!')\n"
+    expect run_command("text aula/lesson.rec --at 4s").stdout == "def saudação(nome):\n"
+  })
+}
+
 test "the lesson is the same file as if the stumble had never happened" with scenarios {
   with_tool(() => {
     lines = stumble.lines()
