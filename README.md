@@ -25,11 +25,25 @@ moves the clock, so an edit or a retake happens right after the sound above it.
 | `pcm 480` | That many samples follow the line's end as raw bytes, low byte first |
 | `insert 4 "olá\n"` | Inserts a JSON string, after the first 4 characters (Unicode code points) |
 | `delete 4 2` | Deletes 2 characters, after the first 4 |
-| `retake` | Goes back to the end of the latest pause that speech has followed, or is refused |
+| `retake` | Goes back to the end of the latest qualifying pause that's still held, or is refused |
 
 Blank lines and those that start with `#` are skipped. There are 48,000 samples a second (`--rate`).
-A pause is at least 300 ms (`--pause`) in which no sample is further than 1000 from zero
-(`--quiet-level`). The end of the input, or Ctrl-C, saves the held minute.
+The end of the input, or Ctrl-C, saves the held minute.
+
+## Where a retake cuts
+A pause is at least 300 ms (`--pause`) in which no sample is loud, which means further than 1000 from
+zero (`--quiet-level`). The quiet before the lesson's first loud sample is a pause too, even if
+there's none, so a first sentence can be taken back. If that's shorter than `--pause`, it's held only
+until some sound drains.
+
+A pause qualifies if the loud samples between its end and the next pause, or the retake, add up to at
+least 20 ms (`--min-speech`, from 0s to under 1m). So the click of the retake key goes along with the
+stumble. With 0s, one loud sample is enough. This has two limits:
+- A click still breaks a run of quiet, so quiet with clicks in it may not be a pause.
+- A long run of loud typing can count as speech.
+
+The cut falls at the pause's end. An edit at exactly that instant stays, so starter code that's loaded
+before any sound survives every retake.
 
 ## What it writes
 The folder has to be new or empty.
@@ -41,7 +55,7 @@ The folder has to be new or empty.
 It exits with 1 for a mistake in a session or a lesson, and 2 for a bad option or trouble with a file.
 
 An hour at 48 kHz records in under a second, in about 22 MB of memory. The longest line that a
-session may have briefly takes about 100 MB more. A retake takes at most about 5 ms to find its pause.
+session may have briefly takes about 100 MB more. A retake takes at most about 7 ms to find its pause.
 
 ## What's proved
 The proofs begin with a parsed event (`Recording.handle`), and end where pieces of the lesson are
@@ -49,8 +63,12 @@ handed to the file's writer (`lesson.Writer.add`). They cover the calls that ret
 them suppose that no write has failed.
 - Each sound and each edit is added to the end of the lesson, as it was given. An edit is only
   refused if it's outside the text or would make it too long.
-- A retake chooses the latest pause that's still held. If there's none, it changes nothing.
-- It removes all the sound and all the edits from one instant on, and leaves what came before.
+- A retake chooses the latest qualifying pause that's still held, which may be the lesson's start. If
+  there's none, it changes nothing.
+- It never removes just a click: what goes has at least `--min-speech` of loud samples. That the
+  options reach the recorder as the right numbers of samples is only tested.
+- It removes the sample that ends that pause, and all the sound and edits after it, and leaves what
+  came before. The text is then exactly what it was when that sample arrived.
 - It never takes back a sample or an edit that has drained.
 - By the end, the writer has been given all that wasn't taken back and nothing else, once and in
   order, with each edit at its instant.
@@ -86,4 +104,5 @@ never uses the call for standard error that a signal can't interrupt.
 
 ## What's checked as it runs
 - Each edit is checked against the text, when it's recorded and again when `text` replays it.
-- Playback checks each record's checksum and size, and the end mark.
+- Playback checks each record's checksum and size, and the end mark. It may not notice whole records
+  that were removed, repeated or swapped.

@@ -45,7 +45,7 @@ data Record {
   rate: Rate = 48_000,              // samples a second
   pause: PauseLength = 300ms,       // the shortest quiet that counts as a pause
   quiet_level: Level = 1000,        // the loudest sample that counts as quiet
-  min_speech: SpeechLength = 20ms,  // the least loud sound after a pause that counts as speech
+  min_speech: SpeechLength = 20ms,  // how much loud sound has to follow a pause
 }
 
 data Replay {
