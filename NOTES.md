@@ -9,10 +9,15 @@ None.
 3. A retake goes back to the latest qualifying pause that's still held. If there's none, it's refused
    and changes nothing.
 4. What has been written to disk is never changed, by a retake or by another recording.
-5. Everything that I didn't take back is in the lesson, once and in order.
+5. Everything that I didn't take back is in the lesson, once and in order. A stale edit counts as
+   taken back.
 6. The recorder's memory doesn't grow, however long I teach.
 7. After a retake, my text is exactly what it was when the first removed sample arrived.
 8. Nothing that has drained is ever taken back.
+9. Once an editor that obeys and answers has caught up, its text is exactly the lesson's, however its
+   lines and the recorder's crossed.
+10. No stale edit ever reaches the lesson, and no other edit is dropped.
+11. An editor that dies, hangs or answers wrongly never costs me the held minute.
 
 ## Other rules
 - A pause qualifies if the loud samples between its end and the next pause, or the retake if that
@@ -32,6 +37,18 @@ None.
 - Each further retake goes back one more qualifying pause. Its cut then swallows the one before, and
   both keep their rows in cuts.csv.
 - A refused retake is reported on standard error. It isn't in cuts.csv, and the session goes on.
+- With `--editor`, each retake that reverses an edit prints a `show`, even if the text comes out the
+  same, or the cut can't be added to cuts.csv. The cut is listed and reported first.
+- From a `show` until the latest one is answered, every edit is stale, and is dropped unchecked. So
+  is a `text` line that changes nothing or is too long. Without `--editor`, any `shown` is a bad line.
+- A stale edit is a bad line after more than 5 s of sound since the latest `show`, and then isn't
+  counted among the dropped. A late answer is still accepted, if no such edit came before it.
+- Dropped edits are reported once for each wait, however many `show` lines it had.
+- A `text` line becomes at most a delete and then an insert, at one instant. No retake or signal
+  comes between the two.
+- If a `show` can't be written, the session ends with 2, and the lesson is saved complete. While the
+  editor isn't reading, recording waits with no time limit, and the syncs go on. A signal then saves
+  the lesson within about 2 s, and may leave that `show` unsent or cut short.
 - The held minute has room for 65,536 edits, which may type or erase 2,097,152 characters in all.
   Typing that doesn't fit drains the oldest sound and edits early, so a retake can't reach as far.
 - Fixed memory also limits the text to 1,048,576 characters, and a session's line to 16 MiB.
