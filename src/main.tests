@@ -289,6 +289,38 @@ test "a mistake ends the session, and what came before it is saved" with scenari
   })
 }
 
+test "a whole text is recorded as the delete and the insert that lead to it" with scenarios {
+  with_tool(() => {
+    texts = [`text ""`, `text "ação"`, `text "ação"`, `text "aço"`, `text "avião"`]
+    edits = [`insert 0 "ação"`, "delete 2 1", "delete 1 1", `insert 1 "viã"`]
+    expect record_into("texts", texts.join("\n")).exit_code == 0
+    expect record_into("edits", edits.join("\n")).exit_code == 0
+    expect files_in("texts") == files_in("edits") and read_file("texts/final.txt") == "avião"
+  })
+}
+
+test "a retake reverses a whole text, and later edits are checked at once" with scenarios {
+  with_tool(() => {
+    input = """
+      text "ab"
+      speech 1s
+      text "abc"
+      retake
+      insert 2 "!"
+      insert 4 "d"
+      """
+
+    expect run_command("record aula", input: input) == CommandResult {
+      exit_code: 1,
+      stderr: "0:01.000 took back 0:01.000 and 1 edit, to 0:00.000\n"
+        + "retake: line 6: the edit is outside the text\n"
+        + "saved 0:00.000 with 1 cut\n",
+    }
+
+    expect read_file("aula/final.txt") == "ab!"
+  })
+}
+
 test "a folder that holds anything is left alone" with scenarios {
   with_tool(() => {
     write_file("out/final.txt", "mine")

@@ -4,7 +4,8 @@ must only panic explicitly
 import io
 import system
 import tasks
-import ./document { BadEdit }
+import ./difference { Difference }
+import ./document { BadEdit, Edit }
 import ./lesson
 import ./pauses { PauseRule }
 import ./pcm { Rate }
@@ -105,9 +106,11 @@ pub fn Recording.handle(edit self, event: Event) fails BadEdit | UnlistedCut | i
 
   // An edit is only refused if it doesn't fit the text, and then nothing is lost.
   claim if fails BadEdit(_) {
-    event is :change(change)
-      and not document.is_allowed(old @recorder.text.chars(), change, 1_048_576)
-      and identical(@recorder, old @recorder)
+    identical(@recorder, old @recorder) and match event {
+      :change(change) => not document.is_allowed(old @recorder.text.chars(), change, 1_048_576)
+      :text(chars) => chars.size > 1_048_576
+      else => false
+    }
   }
 
   claim if event is :retake { is_retaken(old @recorder, @recorder, old @rule) }
@@ -118,16 +121,29 @@ pub fn Recording.handle(edit self, event: Event) fails BadEdit | UnlistedCut | i
 
       @lesson.add(piece)
     })
-    :change(change) => {
-      if @recorder.text.refusal(change) is some(reason) { fail reason }
-      @recorder.change_text(change, piece => {
-        invariant @lesson.added == @recorder.written
-
-        @lesson.add(piece)
-      })
-    }
+    :change(change) => @change_text(change)
+    :text(chars) => @replace_text(chars)
     :retake => @retake()
   }
+}
+
+fn Recording.change_text(edit self, change: Edit) {
+  if @recorder.text.refusal(change) is some(reason) { fail reason }
+  @recorder.change_text(change, piece => {
+    invariant @lesson.added == @recorder.written
+
+    @lesson.add(piece)
+  })
+}
+
+fn Recording.replace_text(edit self, chars: [Char]) {
+  // Leaving this to the insert would be too late, since the delete would have been made.
+  if chars.size > @recorder.text.capacity() { fail BadEdit.text_too_long }
+
+  current = @recorder.text.excerpt(0, @recorder.text.size())
+  Difference { at, erased, typed } = difference.between(current, chars)
+  if erased > 0 { @change_text(:delete(at, erased)) }
+  if not typed.is_empty() { @change_text(:insert(at, typed)) }
 }
 
 // Whether the lesson was cut back to the latest qualifying pause, or left alone if none was held.

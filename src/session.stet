@@ -13,16 +13,17 @@ const simulated_block = 4096
 const voice_pitch = 200
 const voice_level = 8000
 
-pub type Event = sound([i16]) | change(Edit) | retake
+pub type Event = sound([i16]) | change(Edit) | text(List<Char>) | retake
 
 pub table BadLine | message: Str {
-  unknown_event   | "expected samples, pcm, speech, silence, insert, delete or retake"
+  unknown_event   | "expected samples, pcm, speech, silence, insert, delete, text or retake"
   bad_samples     | "expected whole numbers from -32768 to 32767"
   bad_pcm         | "expected a count of samples, as in: pcm 480"
   short_pcm       | "the input ends before the last of these samples"
   bad_duration    | "expected a duration, such as 1.5s or 300ms"
   bad_insert      | "expected a position and a JSON string, as in: insert 0 \"oi\""
   bad_delete      | "expected a position and a count, as in: delete 0 2"
+  bad_text        | "expected a JSON string, as in: text \"oi\""
   bad_retake      | "expected nothing after retake"
   too_long        | "the line is longer than 16 MiB"
 }
@@ -45,6 +46,7 @@ pub fn Session.each_event<E>(edit self, visit: fn(Event) fails E) {
       "silence" => @simulate_sound(rest, 0, visit)
       "insert" => visit(:change(parse_insert(rest) else fail BadLine.bad_insert))
       "delete" => visit(:change(parse_delete(rest) else fail BadLine.bad_delete))
+      "text" => visit(:text(parse_string(rest) else fail BadLine.bad_text))
       "retake" => if rest.is_empty() { visit(:retake) } else { fail BadLine.bad_retake }
       else => fail BadLine.unknown_event
     }
@@ -105,10 +107,14 @@ fn parse_length(text: [u8], rate: Rate) -> Int? {
   if duration < 0s { none } else { pcm.samples_in(duration, rate) }
 }
 
+fn parse_string(quoted: [u8]) -> List<Char>? {
+  text = json.decode_strict<Text>(quoted) catch _ { return none }
+  text.char_list()
+}
+
 fn parse_insert(text: [u8]) -> Edit? {
   (at, quoted) = split_word(text)
-  inserted = json.decode_strict<Text>(quoted) catch _ { return none }
-  :insert(try parse_count(at), inserted.char_list())
+  :insert(try parse_count(at), try parse_string(quoted))
 }
 
 fn parse_delete(text: [u8]) -> Edit? {

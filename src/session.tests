@@ -1,5 +1,5 @@
 import system { FakeDisk }
-import ./helpers { Item, insert, items_of }
+import ./helpers { insert }
 
 with Fs, Disk, FileInfo, FileControl = FakeDisk.new()
 
@@ -8,30 +8,34 @@ fn open_session(input: [u8]) -> Session {
   Session.new(io.reader("session"), 400)
 }
 
-// Returns the session's items, with none for a retake.
-fn parse(input: [u8]) -> List<Item?> {
-  var session = open_session(input), items = List<Item?>()
+// An event in a form that doesn't depend on how sound was split into blocks.
+type Item = sample(i16) | change(Edit) | text(List<Char>) | retake
+
+fn parse(input: [u8]) -> List<Item> {
+  var session = open_session(input), items = List<Item>()
   session.each_event(event => match event {
-    :sound(samples) => for item in items_of(:sound(samples)) { items.push(item) }
-    :change(change) => items.push(Item.change(change))
-    :retake => items.push(none)
+    :sound(samples) => items.append(sound(samples))
+    :change(change) => items.push(:change(change))
+    :text(chars) => items.push(:text(chars))
+    :retake => items.push(:retake)
   })
 
   items
 }
 
-fn sound(samples: [i16]) -> List<Item?> { samples.map(sample => some(Item.sample(sample))) }
+fn sound(samples: [i16]) -> List<Item> { samples.map(sample => Item.sample(sample)) }
 
 test "each kind of line" {
   expect parse("samples -32768  0\t32767") == sound([-32_768, 0, 32_767])
   expect parse("speech 7ms\nsilence 5ms\nspeech 0s") == sound([8000, -8000, 8000, 0, 0])
   expect parse(`insert 2 " olá\n"`) == [Item.change(insert(2, " olá\n"))]
   expect parse("delete 3 4") == [Item.change(:delete(3, 4))]
-  expect parse("# a comment\r\n\r\n  retake \r\n") == [none]
+  expect parse(`text " olá\n"`) == [Item.text(" olá\n".char_list())]
+  expect parse("# a comment\r\n\r\n  retake \r\n") == [Item.retake]
 }
 
 test "raw samples may look like line endings" {
-  expect parse("pcm 2\n\n\r\r\nretake") == sound([0x0d0a, 0x0a0d]) + [none]
+  expect parse("pcm 2\n\n\r\r\nretake") == sound([0x0d0a, 0x0a0d]) + [Item.retake]
 }
 
 test "a long sound arrives whole" {
@@ -57,6 +61,10 @@ test "a mistake in a duration, an edit or a retake" {
 
   for line in ["delete 1", "delete -1 1", "delete 1 1 1", "delete 1 9223372036854775807"] {
     expect parse(line) fails :bad_delete
+  }
+
+  for line in ["text", "text oi", "text null", `text 0 "a"`, `text "a" "b"`, `text "\ud800"`] {
+    expect parse(line) fails :bad_text
   }
 
   expect parse("retake 2") fails :bad_retake

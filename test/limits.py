@@ -58,6 +58,10 @@ def insert(at, text):
     return f"insert {at} {json.dumps(text)}\n".encode()
 
 
+def whole_text(text):
+    return f"text {json.dumps(text)}\n".encode()
+
+
 def check_lesson(minutes):
     """Teaches with a stumble in every minute. Returns the peak memory."""
     kept_sound = hashlib.sha256()
@@ -140,6 +144,14 @@ def check_largest_input():
     assert code == 0, messages
     code, messages, _ = record("too wide", [b"samples" + b" 0" * (8 * MAX_CHARS) + b"\n"])
     assert code == 1 and "line 1: the line is longer" in messages, messages
+
+
+def check_largest_whole_text():
+    longest = "🐍" * MAX_CHARS
+    session = [whole_text("a" * MAX_CHARS), whole_text(longest), whole_text("b" * (MAX_CHARS + 1))]
+    code, messages, _ = record("whole", session)
+    assert code == 1 and "line 3: the text would be longer" in messages, messages
+    check_text("whole", longest)
 
 
 def check_most_clicks():
@@ -228,6 +240,7 @@ check_same_memory(ten_minutes, hour)
 check_same_memory(check_busy_lesson(1000), check_busy_lesson(200_000))
 check_same_memory(check_long_lines(1), check_long_lines(10))
 check_largest_input()
+check_largest_whole_text()
 check_most_clicks()
 check_reach()
 check_stop()
