@@ -49,6 +49,11 @@ pub fn Keystroke.backward(self) -> Edit {
   if @kind is :typed { :delete(@at, @chars.size) } else { :insert(@at, @chars) }
 }
 
+// Where the cursor goes when it's reversed.
+pub fn Keystroke.cursor_before(self) -> Int {
+  if @kind is :typed { @at } else { @at + @chars.size }
+}
+
 pub proof fn backward_restores(keystroke: Keystroke, text: [Char]) {
   require keystroke.fits(text)
   claim document.edited(keystroke.applied_to(text), keystroke.backward()) == text

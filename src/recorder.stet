@@ -22,8 +22,9 @@ pub data Capacity {
   letters: Size = 2 * document.max_chars,  // This is enough to replace the longest text.
 } where samples > 0 and keystrokes > 0 and letters >= text > 0
 
-// What a retake took back: the sample at `instant`, and all that came after it.
-pub data Cut { instant: Size, samples: Size, edits: Size }
+// What a retake took back: the sample at `instant`, and all that came after it. `cursor` is where
+// reversing the earliest of its edits left off, or none if it has no edits.
+pub data Cut { instant: Size, samples: Size, edits: Size, cursor: Size? = none }
 
 // The last three fields exist only in proofs. `heard` is every sample that hasn't been taken back,
 // held or not, and `texts` has the text as it was when each of them arrived. `written` is all that
@@ -229,10 +230,11 @@ pub fn Recorder.retake(edit self, rule: PauseRule) -> Cut? {
   instant = try rule.latest_end(@sound)
   samples = @now() - instant
   edits_before = @keystrokes.end()
+  var cursor: Size? = none
   while not @keystrokes.is_empty() and @keystrokes.instant(@keystrokes.end() - 1) > instant {
     invariant instant < @now() and @texts[instant] == (old @texts)[instant]
 
-    @undo_keystroke()
+    cursor = @undo_keystroke()
   }
 
   @cut_sound(instant)
@@ -242,11 +244,11 @@ pub fn Recorder.retake(edit self, rule: PauseRule) -> Cut? {
     (number < @history().size) == (keystroke.instant <= instant)
   }
 
-  Cut { instant, samples, edits: edits_before - @keystrokes.end() }
+  Cut { instant, samples, edits: edits_before - @keystrokes.end(), cursor }
 }
 
-// Takes back the newest keystroke, and the sound that came after it.
-fn Recorder.undo_keystroke(edit self) {
+// Takes back the newest keystroke, and the sound that came after it. Returns the cursor's position.
+fn Recorder.undo_keystroke(edit self) -> Size {
   require not @keystrokes.is_empty()
   claim @history() == (old @history())[..old @keystrokes.end() - 1]
   claim @keystrokes.start() == old @keystrokes.start()
@@ -258,6 +260,7 @@ fn Recorder.undo_keystroke(edit self) {
   proof keystrokes.backward_restores(newest, replayed(@history()[..@history().size - 1]))
   @text.apply(newest.backward())
   @keystrokes.drop_newest()
+  newest.cursor_before()
 }
 
 fn Recorder.cut_sound(edit self, instant: Size) {

@@ -58,11 +58,21 @@ test "a retake keeps what was typed during the pause, and reverses the rest" {
   rig.hear([60])
   rig.change_text(:delete(2, 2))
   rig.hear([70])
-  expect rig.recorder.retake(rule) == Cut { instant: 3, samples: 2, edits: 1 }
+  expect rig.recorder.retake(rule) == Cut { instant: 3, samples: 2, edits: 1, cursor: 4 }
   expect rig.recorder.text.text() == "xação"
   rig.finish()
   expect rig.written
     == [:sample(50), :sample(1), :change(insert(0, "ação")), :sample(2), :change(insert(0, "x"))]
+}
+
+test "the cursor goes to the earliest edit reversed, or after what that had erased" {
+  (earliest, cursor) = each((insert(2, "x"), 2), (Edit.delete(1, 2), 3))
+  var rig = Rig.new(10)
+  rig.change_text(insert(0, "ação"))
+  rig.hear([50])
+  rig.change_text(earliest)
+  rig.change_text(insert(0, "y"))
+  expect rig.recorder.retake(rule) == Cut { instant: 0, samples: 1, edits: 2, cursor }
 }
 
 test "each further retake goes back one more pause" {
@@ -97,7 +107,7 @@ test "edits made before any sound survive a cut to the start, even if they have 
   rig.hear([50])
   rig.change_text(:delete(0, 4))
   expect rig.written.size == 2
-  expect rig.recorder.retake(rule) == Cut { instant: 0, samples: 1, edits: 1 }
+  expect rig.recorder.retake(rule) == Cut { instant: 0, samples: 1, edits: 1, cursor: 4 }
   expect rig.recorder.retake(rule) is none
   expect rig.recorder.text.text() == "aaaa"
   rig.finish()
@@ -127,6 +137,15 @@ fn count_letters(items: [Item]) -> Int {
     :change(:insert(_, chars)) => chars.size
     :change(:delete(_, count)) => Int(count)
   })
+}
+
+fn first_cursor(items: [Item]) -> Size? {
+  for item in items {
+    if item is :change(:insert(at, _)) { return at }
+    if item is :change(:delete(at, count)) { return at + count }
+  }
+
+  none
 }
 
 fn Model.add(edit self, item: Item, window: Int) {
@@ -160,6 +179,7 @@ fn Model.retake(edit self, min_speech: Int) -> Cut? {
         instant: count_samples(@lesson),
         samples: count_samples(removed),
         edits: count_edits(removed),
+        cursor: first_cursor(removed),
       }
     }
 
