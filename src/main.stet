@@ -5,11 +5,12 @@ import sockets
 import system
 import tasks
 import ./document { BadEdit }
+import ./editor { Show }
 import ./lesson { BadLesson }
 import ./pauses { Level, PauseRule }
 import ./pcm { Rate }
 import ./playback { Unplayable }
-import ./recording { Files, Recording, UnlistedCut }
+import ./recording { Files, Recording }
 import ./session { BadLine, Event, Session }
 
 // Files are only created and added to. Nothing is overwritten, shortened, renamed or removed.
@@ -46,6 +47,7 @@ data Record {
   pause: PauseLength = 300ms,       // the shortest quiet that counts as a pause
   quiet_level: Level = 1000,        // the loudest sample that counts as quiet
   min_speech: SpeechLength = 20ms,  // how much loud sound has to follow a pause
+  editor: Bool,                     // keep an editor in step, by printing the text after a retake
 }
 
 data Replay {
@@ -71,9 +73,9 @@ fn record(folder: Path, input: Path?, options: Record) -> u8 {
 
   var events = Session.new(io.reader_or_stdin(input), options.rate)
   files = Files.create(folder)
-  var running = Recording.start(files, options.rate, rule)
+  var running = Recording.start(files, options.rate, rule, options.editor)
 
-  // A signal stops the reading, but never a write, so the last minute is still saved.
+  // A signal stops the reading, but never a write to a file, so the last minute is still saved.
   (exit_code, received) = sockets.until_signal([:int, :term, :hup], time_to_save, () => {
     code = tasks.cancel_when(() => feed(edit events, edit running), () => files.keep_synced())
     tasks.uncanceled(forever, () => Log.line(system.unquoted_line(running.finish())))
@@ -90,6 +92,12 @@ type Unwritable { cause: io.Error }
 // A signal has come, or a sync has failed.
 type Stopped {}
 
+// A cut was made, but couldn't be added to cuts.csv.
+type UnlistedCut {}
+
+// A cut was made, but the editor couldn't be told.
+type UnsentShow { cause: io.Error }
+
 // Returns the exit code. Trouble with the session ends it, but what came before can still be saved,
 // so this only fails if the lesson can't be written.
 fn feed(edit events: Session, edit running: Recording) -> u8 {
@@ -100,6 +108,7 @@ fn feed(edit events: Session, edit running: Recording) -> u8 {
       io.Error(cause) => if tasks.is_canceled() { 0 } else { report(file_trouble, "{cause}") }
       Stopped(_) => 0
       UnlistedCut(_) => file_trouble
+      UnsentShow(failure) => report(file_trouble, "couldn't tell the editor: {failure.cause}")
       Unwritable(failure) => fail failure.cause
     }
   }
@@ -109,8 +118,19 @@ fn feed(edit events: Session, edit running: Recording) -> u8 {
 
 fn pass_on(event: Event, edit running: Recording) {
   if should_stop() { fail Stopped {} }
-  tasks.uncanceled(forever, () => running.handle(event)) catch io.Error(cause) {
+  reply = tasks.uncanceled(forever, () => running.handle(event)) catch io.Error(cause) {
     fail Unwritable { cause }
+  }
+
+  if reply is some(show) { send(show) }
+  if running.has_unlisted_cut() { fail UnlistedCut {} }
+}
+
+// While this waits for the editor to read, the syncs go on, and a signal can cancel it.
+fn send(show: Show) {
+  io.write_stdout(show.line()) catch cause {
+    if tasks.is_canceled() { fail Stopped {} }
+    fail UnsentShow { cause }
   }
 }
 

@@ -647,3 +647,83 @@ test "whatever fails, a lesson is complete, or plays its start and says so" with
     expect expected.has(files_in("out"))
   })
 }
+
+fn record_with_editor(folder: Str, input: Str) -> CommandResult {
+  run_command("record {folder} --rate 100 --editor", input: input)
+}
+
+// A session that ends with its first show.
+const slip = "insert 0 \"olá\"\nspeech 1s\ninsert 3 \"!\"\nretake\n"
+
+test "the editor is told at once, without waiting for more input" with scenarios {
+  with_tool(() => {
+    process = start_command("record out --rate 100 --editor")
+    process.type_text(slip)
+    expect becomes_true(100ms, () => process.stdout() == "show 1 3 \"olá\"\n")
+  })
+}
+
+test "a retake that's refused, or reverses no edit, tells the editor nothing" with scenarios {
+  with_tool(() => {
+    result = record_with_editor("out", "retake\ninsert 0 \"a\"\nspeech 1s\nretake\ninsert 1 \"b\"")
+    expect result.exit_code == 0 and result.stdout == "" and read_file("out/final.txt") == "ab"
+  })
+}
+
+test "the editor is told even if the edits reversed had changed nothing" with scenarios {
+  with_tool(() => {
+    expect record_with_editor("out", "speech 1s\ndelete 0 0\nretake").stdout == "show 1 0 \"\"\n"
+  })
+}
+
+test "if the editor has closed its end, the cut stands and the lesson is complete" with scenarios {
+  with_tool(() => {
+    expect record_into("whole", slip).exit_code == 0
+    process = start_command("record out --rate 100 --editor")
+    process.close_output()
+    process.type_text("{slip}speech 1s\n")
+    expect process.wait_for_exit(1s) == 2
+    expect process.stderr().contains("retake: couldn't tell the editor: ")
+    expect files_in("out") == files_in("whole")
+  })
+}
+
+test "the editor is told of a cut that can't be listed" with scenarios {
+  with_tool(() => {
+    process = start_command("record out --rate 100 --editor")
+    wait(100ms)
+    scenarios.main_host().edit_disk((edit disk) => disk.failing_changes = [0])
+    process.type_text(slip)
+    expect process.wait_for_exit(1s) == 2 and process.stdout() == "show 1 3 \"olá\"\n"
+    expect read_file("out/final.txt") == "olá"
+  })
+}
+
+type HungEditor {}
+
+HungEditor is Stdout {
+  fn write(self, _data: [u8]) { panic("a print would block the syncs") }
+  fn flush(self) -> Stdout.flush { :done }
+
+  fn write_unbuffered(self, _data: [u8], _more_ms: Int) -> Stdout.write_unbuffered {
+    _ = tasks.sleep(forever)
+    :canceled
+  }
+}
+
+fn main_with_hung_editor() -> u8 {
+  with Stdout = HungEditor {} { main() }
+}
+
+test "while the editor isn't reading, the syncs go on" with scenarios {
+  scenarios.run(main_with_hung_editor, autostart: false, () => {
+    process = start_command("record out --rate 1000 --editor")
+    process.type_text("speech 100s\nsilence 1s\n{slip}retake\n")
+    wait(1s)
+    expect process.stderr().lines().size == 1
+    drained = lesson_in("out")
+    scenarios.power_loss()
+    expect drained.size > 64_000 and lesson_in("out") == drained
+    expect read_file("out/cuts.csv") == "{cuts_header}1:42.000,1:41.000,101000,1000,1\n"
+  })
+}

@@ -6,6 +6,7 @@ import system
 import tasks
 import ./difference { Difference }
 import ./document { BadEdit, Edit }
+import ./editor { Editor, Show }
 import ./lesson
 import ./pauses { PauseRule }
 import ./pcm { Rate }
@@ -56,6 +57,7 @@ pub type Recording {
   rate: Rate,
   rule: PauseRule,
   recorder: Recorder,
+  editor: Editor,
   lesson: lesson.Writer,
   cuts: read io.File,
   final_text: read io.File,
@@ -72,7 +74,7 @@ pub type Recording {
 
   claim every method { @rule == old @rule }
 
-pub fn Recording.start(files: Files, rate: Rate, rule: PauseRule) -> Recording {
+pub fn Recording.start(files: Files, rate: Rate, rule: PauseRule, has_editor: Bool) -> Recording {
   claim if succeeds {
     result.recorder.kept() == timeline.empty() and result.rule == rule
   }
@@ -82,16 +84,18 @@ pub fn Recording.start(files: Files, rate: Rate, rule: PauseRule) -> Recording {
     rate,
     rule,
     recorder: Recorder.new(Capacity { samples: pcm.samples_in(held_time, rate) }),
+    editor: Editor.new(has_editor),
     lesson: lesson.Writer.start(files.lesson, rate),
     cuts: files.cuts,
     final_text: files.final_text,
   }
 }
 
-// A cut was made, but couldn't be added to cuts.csv. `finish` still saves the lesson, and says why.
-pub data UnlistedCut {}
+// Whether a cut couldn't be added to cuts.csv. `finish` still saves the lesson, and says why.
+pub fn Recording.has_unlisted_cut(self) -> Bool { @cuts_failure is not none }
 
-pub fn Recording.handle(edit self, event: Event) fails BadEdit | UnlistedCut | io.Error {
+// Returns what the editor has to be told. The caller sends it, since that may wait forever.
+pub fn Recording.handle(edit self, event: Event) -> Show? fails BadEdit | io.Error {
   // A sound or an edit is added to the end of the lesson, and nothing else changes.
   claim if succeeds and event is :sound(samples) {
     @recorder.kept() == (old @recorder.kept()).followed_by(:sound(samples))
@@ -123,8 +127,10 @@ pub fn Recording.handle(edit self, event: Event) fails BadEdit | UnlistedCut | i
     })
     :change(change) => @change_text(change)
     :text(chars) => @replace_text(chars)
-    :retake => @retake()
+    :retake => return @retake()
   }
+
+  none
 }
 
 fn Recording.change_text(edit self, change: Edit) {
@@ -158,14 +164,14 @@ spec fn is_retaken(before: Recorder, after: Recorder, rule: PauseRule) -> Bool {
   }
 }
 
-fn Recording.retake(edit self) fails UnlistedCut {
+fn Recording.retake(edit self) -> Show? {
   claim is_retaken(old @recorder, @recorder, old @rule)
 
   elapsed = Size.of(@recorder.now() + @samples_removed) else panic("a session is under 5,000 years")
   session_time = @timestamp(elapsed)
   cut = @recorder.retake(@rule) else {
     tell("{session_time} retake refused: there's no earlier pause left to go back to")
-    return
+    return none
   }
 
   @cut_count += 1
@@ -173,7 +179,9 @@ fn Recording.retake(edit self) fails UnlistedCut {
   row = "{session_time},{@timestamp(cut.instant)},{cut.instant},{cut.samples},{cut.edits}\n"
   @cuts.add(row) catch cause { @cuts_failure = cause }
   tell("{session_time} {@describe(cut)}")
-  if @cuts_failure is not none { fail UnlistedCut {} }
+  if not @editor.is_connected { return none }
+  cursor = try cut.cursor
+  @editor.show(@recorder.text.text(), cursor)
 }
 
 fn tell(message: Str) { Log.line(system.unquoted_line(message)) }
