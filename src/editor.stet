@@ -8,10 +8,23 @@ pub data Show { number: Size, cursor: Size, text: Text }
 
 pub fn Show.line(self) -> Text { "show {@number} {@cursor} {json.quote(@text)}\n" }
 
-// What the recorder knows of the editor. `shows` is the number of the latest `Show`.
-pub type Editor { pub readonly is_connected: Bool, pub readonly shows: Size = 0 }
+pub table BadAnswer | message: Str {
+  never_shown       | "no show with that number has been printed"
+  out_of_order      | "that show, or a later one, has already been answered"
+}
+
+// What the recorder knows of the editor.
+pub type Editor {
+  pub readonly is_connected: Bool,
+  pub readonly shows: Size = 0,     // the number of the latest show
+  pub readonly answered: Size = 0,  // the highest number that has been answered
+  pub readonly dropped: Size = 0,   // how many stale edits haven't been reported yet
+} where answered <= shows
 
 pub fn Editor.new(is_connected: Bool) -> Editor { Editor { is_connected } }
+
+// While it's behind, its edits are stale: they were made to text that's gone.
+pub fn Editor.is_behind(self) -> Bool { @answered < @shows }
 
 pub fn Editor.show(edit self, take text: Text, cursor: Size) -> Show {
   require @is_connected
@@ -19,3 +32,18 @@ pub fn Editor.show(edit self, take text: Text, cursor: Size) -> Show {
   @shows += 1
   Show { number: @shows, cursor, text }
 }
+
+pub fn Editor.answer(edit self, number: Size) {
+  if number == 0 or number > @shows { fail BadAnswer.never_shown }
+  if number <= @answered { fail BadAnswer.out_of_order }
+  @answered = number
+}
+
+pub fn Editor.drop_edit(edit self) {
+  require @is_behind()
+
+  @dropped += 1
+}
+
+// Returns how many edits have been dropped, and starts to count again.
+pub fn Editor.take_dropped(edit self) -> Size { replace(edit @dropped, 0) }

@@ -5,7 +5,7 @@ import sockets
 import system
 import tasks
 import ./document { BadEdit }
-import ./editor { Show }
+import ./editor { BadAnswer, Show }
 import ./lesson { BadLesson }
 import ./pauses { Level, PauseRule }
 import ./pcm { Rate }
@@ -102,9 +102,11 @@ type UnsentShow { cause: io.Error }
 // so this only fails if the lesson can't be written.
 fn feed(edit events: Session, edit running: Recording) -> u8 {
   events.each_event(event => pass_on(event, edit running)) catch e {
+    running.report_dropped()
     return match e {
       BadLine(problem) => report(bad_input, "line {events.line}: {problem.message}")
       BadEdit(problem) => report(bad_input, "line {events.line}: {problem.message}")
+      BadAnswer(problem) => report(bad_input, "line {events.line}: {problem.message}")
       io.Error(cause) => if tasks.is_canceled() { 0 } else { report(file_trouble, "{cause}") }
       Stopped(_) => 0
       UnlistedCut(_) => file_trouble
@@ -113,6 +115,7 @@ fn feed(edit events: Session, edit running: Recording) -> u8 {
     }
   }
 
+  running.report_dropped()
   0
 }
 

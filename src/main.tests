@@ -727,3 +727,145 @@ test "while the editor isn't reading, the syncs go on" with scenarios {
     expect read_file("out/cuts.csv") == "{cuts_header}1:42.000,1:41.000,101000,1000,1\n"
   })
 }
+
+test "keys pressed before the editor catches up are dropped, and reported" with scenarios {
+  with_tool(() => {
+    input = """
+      text "# aula\\n"
+      speech 1s
+      silence 1s
+      speech 1s
+      insert 7 "pirnt"
+      speech 500ms
+      retake
+      insert 12 "("
+      silence 100ms
+      insert 13 ")"
+      shown 1
+      speech 1s
+      insert 7 "print"
+      """
+
+    expect run_command("record aula --editor", input: input) == CommandResult {
+      stdout: "show 1 7 \"# aula\\n\"\n",
+      stderr: "0:03.500 took back 0:01.500 and 1 edit, to 0:02.000\n"
+        + "0:03.600 dropped 2 stale edits\n"
+        + "saved 0:03.100 with 1 cut\n",
+    }
+
+    expect run_command("text aula/lesson.rec") == CommandResult { stdout: "# aula\nprint" }
+  })
+}
+
+const two_shows = """
+  insert 0 "olá \\"mundo\\""
+  speech 1s
+  delete 0 3
+  speech 1s
+  silence 1s
+  speech 1s
+  insert 0 "oi"
+  retake
+  retake
+  """
+
+test "edits are stale until the latest show is answered" with scenarios {
+  with_tool(() => {
+    input = "{two_shows}\n{each("shown 1\n", "")}insert 0 \"x\"\nshown 2\ninsert 3 \",\"\n"
+    result = run_command("record aula --editor", input: input)
+    expect result.exit_code == 0
+    expect result.stdout.lines() == [`show 1 0 " \"mundo\""`, `show 2 3 "olá \"mundo\""`]
+    expect result.stderr.lines()[2..]
+      == ["0:04.000 dropped 1 stale edit", "saved 0:00.000 with 2 cuts"]
+    expect run_command("text aula/lesson.rec") == CommandResult { stdout: `olá, "mundo"` }
+  })
+}
+
+test "a retake counts the edits that a whole text made" with scenarios {
+  with_tool(() => {
+    input = """
+      text "print(aa)"
+      speech 1s
+      text "print(aaa)"
+      retake
+      shown 1
+      speech 1s
+      text "pront(aa)"
+      retake
+      shown 2
+      speech 1s
+      text "print(aa)"
+      retake
+      """
+
+    result = run_command("record aula --editor", input: input)
+    expect result.exit_code == 0 and result.stderr.lines()[3..] == ["saved 0:00.000 with 3 cuts"]
+    expect result.stdout == "show 1 8 \"print(aa)\"\nshow 2 3 \"print(aa)\"\n"
+    expect read_file("aula/cuts.csv")
+      == cuts_header
+        + "0:01.000,0:00.000,0,48000,1\n"
+        + "0:02.000,0:00.000,0,48000,2\n"
+        + "0:03.000,0:00.000,0,48000,0\n"
+  })
+}
+
+test "a stale line is one edit, which counts in no cut, and each wait has one report"
+    with scenarios {
+  with_tool(() => {
+    input = """
+      speech 1s
+      text "olá"
+      text "alô"
+      delete 99 1
+      retake
+      shown 1
+      speech 1s
+      delete 0 1
+      retake
+      delete 0 1
+      """
+
+    expect record_with_editor("out", slip + input).stderr.lines()[1..] == [
+      "0:02.000 took back 0:01.000 and 0 edits, to 0:00.000",
+      "0:02.000 dropped 3 stale edits",
+      "0:03.000 took back 0:01.000 and 1 edit, to 0:00.000",
+      "0:03.000 dropped 1 stale edit",
+      "saved 0:00.000 with 3 cuts",
+    ]
+
+    expect run_command("text out/lesson.rec") == CommandResult { stdout: "olá" }
+  })
+}
+
+test "dropped edits are reported if a signal or a malformed edit ends the wait" with scenarios {
+  with_tool(() => {
+    process = start_command("record out --rate 100 --editor")
+    process.type_text("{slip}delete 0 1\nspeech 1s\n")
+    wait(1s)
+    exit_code = each(1, 143)
+    if exit_code == 1 { process.type_text("insert 0 oi\n") } else { process.signal(:term) }
+    expect process.wait_for_exit(1s) == exit_code
+    expect process.stderr().lines()[1] == "0:02.000 dropped 1 stale edit"
+    expect run_command("text out/lesson.rec") == CommandResult { stdout: "olá" }
+  })
+}
+
+test "there's nothing to answer if no show was printed" with scenarios {
+  with_tool(() => {
+    (option, input, line) = each(("--editor", "speech 1s\nretake\n", 3), ("", slip, 5))
+    result = run_command("record aula {option}", input: "{input}shown 1\n")
+    expect result.exit_code == 1 and result.stdout == ""
+    expect result.stderr.contains("line {line}: no show with that number has been printed")
+  })
+}
+
+test "a wrong answer ends the session, and the lesson is saved complete" with scenarios {
+  with_tool(() => {
+    good = "{two_shows}\nspeech 1s\n"
+    expect record_into("good", good).exit_code == 0
+    answers = each("shown 0", "shown 3", "shown 1\nshown 1", "shown 2\nshown 1", "shown 2\nshown 2")
+    result = record_with_editor("out", good + answers)
+    expect result.exit_code == 1 and result.stderr.contains("line {10 + answers.lines().size}: ")
+    expect files_in("out") == files_in("good")
+  })
+}

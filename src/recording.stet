@@ -6,7 +6,7 @@ import system
 import tasks
 import ./difference { Difference }
 import ./document { BadEdit, Edit }
-import ./editor { Editor, Show }
+import ./editor { BadAnswer, Editor, Show }
 import ./lesson
 import ./pauses { PauseRule }
 import ./pcm { Rate }
@@ -95,13 +95,13 @@ pub fn Recording.start(files: Files, rate: Rate, rule: PauseRule, has_editor: Bo
 pub fn Recording.has_unlisted_cut(self) -> Bool { @cuts_failure is not none }
 
 // Returns what the editor has to be told. The caller sends it, since that may wait forever.
-pub fn Recording.handle(edit self, event: Event) -> Show? fails BadEdit | io.Error {
-  // A sound or an edit is added to the end of the lesson, and nothing else changes.
+pub fn Recording.handle(edit self, event: Event) -> Show? fails BadEdit | BadAnswer | io.Error {
+  // A sound, or an edit that isn't stale, is added to the lesson's end, and nothing else changes.
   claim if succeeds and event is :sound(samples) {
     @recorder.kept() == (old @recorder.kept()).followed_by(:sound(samples))
   }
 
-  claim if succeeds and event is :change(change) {
+  claim if succeeds and event is :change(change) and not old @editor.is_behind() {
     @recorder.kept() == (old @recorder.kept()).followed_by(:change(change))
   }
 
@@ -125,9 +125,14 @@ pub fn Recording.handle(edit self, event: Event) -> Show? fails BadEdit | io.Err
 
       @lesson.add(piece)
     })
+    :change(_) | :text(_) if @editor.is_behind() => @editor.drop_edit()
     :change(change) => @change_text(change)
     :text(chars) => @replace_text(chars)
     :retake => return @retake()
+    :shown(number) => {
+      @editor.answer(number)
+      if not @editor.is_behind() { @report_dropped() }
+    }
   }
 
   none
@@ -167,8 +172,7 @@ spec fn is_retaken(before: Recorder, after: Recorder, rule: PauseRule) -> Bool {
 fn Recording.retake(edit self) -> Show? {
   claim is_retaken(old @recorder, @recorder, old @rule)
 
-  elapsed = Size.of(@recorder.now() + @samples_removed) else panic("a session is under 5,000 years")
-  session_time = @timestamp(elapsed)
+  session_time = @timestamp(@elapsed())
   cut = @recorder.retake(@rule) else {
     tell("{session_time} retake refused: there's no earlier pause left to go back to")
     return none
@@ -182,6 +186,18 @@ fn Recording.retake(edit self) -> Show? {
   if not @editor.is_connected { return none }
   cursor = try cut.cursor
   @editor.show(@recorder.text.text(), cursor)
+}
+
+// This is due when the editor catches up, and when the session ends.
+pub fn Recording.report_dropped(edit self) {
+  count = @editor.take_dropped()
+  if count == 0 { return }
+  tell("{@timestamp(@elapsed())} dropped {count.with_noun("stale edit", "stale edits")}")
+}
+
+// How many samples have arrived, counting those that were taken back.
+fn Recording.elapsed(self) -> Size {
+  Size.of(@recorder.now() + @samples_removed) else panic("a session is under 5,000 years")
 }
 
 fn tell(message: Str) { Log.line(system.unquoted_line(message)) }

@@ -13,10 +13,10 @@ const simulated_block = 4096
 const voice_pitch = 200
 const voice_level = 8000
 
-pub type Event = sound([i16]) | change(Edit) | text(List<Char>) | retake
+pub type Event = sound([i16]) | change(Edit) | text(List<Char>) | retake | shown(Size)
 
 pub table BadLine | message: Str {
-  unknown_event   | "expected samples, pcm, speech, silence, insert, delete, text or retake"
+  unknown_event   | "expected samples, pcm, speech, silence, insert, delete, text, retake or shown"
   bad_samples     | "expected whole numbers from -32768 to 32767"
   bad_pcm         | "expected a count of samples, as in: pcm 480"
   short_pcm       | "the input ends before the last of these samples"
@@ -25,6 +25,7 @@ pub table BadLine | message: Str {
   bad_delete      | "expected a position and a count, as in: delete 0 2"
   bad_text        | "expected a JSON string, as in: text \"oi\""
   bad_retake      | "expected nothing after retake"
+  bad_shown       | "expected the number of a show, as in: shown 1"
   too_long        | "the line is longer than 16 MiB"
 }
 
@@ -48,6 +49,7 @@ pub fn Session.each_event<E>(edit self, visit: fn(Event) fails E) {
       "delete" => visit(:change(parse_delete(rest) else fail BadLine.bad_delete))
       "text" => visit(:text(parse_string(rest) else fail BadLine.bad_text))
       "retake" => if rest.is_empty() { visit(:retake) } else { fail BadLine.bad_retake }
+      "shown" => visit(:shown(parse_count(rest) else fail BadLine.bad_shown))
       else => fail BadLine.unknown_event
     }
   }

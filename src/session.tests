@@ -9,7 +9,7 @@ fn open_session(input: [u8]) -> Session {
 }
 
 // An event in a form that doesn't depend on how sound was split into blocks.
-type Item = sample(i16) | change(Edit) | text(List<Char>) | retake
+type Item = sample(i16) | change(Edit) | text(List<Char>) | retake | shown(Size)
 
 fn parse(input: [u8]) -> List<Item> {
   var session = open_session(input), items = List<Item>()
@@ -18,6 +18,7 @@ fn parse(input: [u8]) -> List<Item> {
     :change(change) => items.push(:change(change))
     :text(chars) => items.push(:text(chars))
     :retake => items.push(:retake)
+    :shown(number) => items.push(:shown(number))
   })
 
   items
@@ -31,6 +32,7 @@ test "each kind of line" {
   expect parse(`insert 2 " olá\n"`) == [Item.change(insert(2, " olá\n"))]
   expect parse("delete 3 4") == [Item.change(:delete(3, 4))]
   expect parse(`text " olá\n"`) == [Item.text(" olá\n".char_list())]
+  expect parse("shown 12") == [Item.shown(12)]
   expect parse("# a comment\r\n\r\n  retake \r\n") == [Item.retake]
 }
 
@@ -51,6 +53,9 @@ test "each kind of mistake" {
   expect parse(each("samples 32768", "samples -32769", "samples 1.5")) fails :bad_samples
   expect parse(each("pcm", "pcm -1")) fails :bad_pcm
   expect parse("pcm 2\nabc") fails :short_pcm
+  for line in ["shown", "shown -1", "shown one", "shown 1 2"] {
+    expect parse(line) fails :bad_shown
+  }
 }
 
 test "a mistake in a duration, an edit or a retake" {
