@@ -869,3 +869,52 @@ test "a wrong answer ends the session, and the lesson is saved complete" with sc
     expect files_in("out") == files_in("good")
   })
 }
+
+test "a stale edit is a bad line after more than 5 s of sound, kept or not" with scenarios {
+  with_tool(() => {
+    input = """
+      speech 1s
+      insert 0 "a"
+      retake
+      speech 2s
+      retake
+      silence 3s
+      insert 1 "b"
+      samples 0
+      {each(`insert 2 "c"`, "delete 0 0", `text ""`)}
+      """
+
+    result = run_command("record aula --editor", input: input)
+    expect result.exit_code == 1 and result.stdout == "show 1 0 \"\"\n"
+    expect result.stderr.lines()[2..] == [
+      "0:06.000 dropped 1 stale edit",
+      "retake: line 9: the editor hasn't answered the latest show, after more than 5 s of sound",
+      "saved 0:03.000 with 2 cuts",
+    ]
+
+    expect run_command("text aula/lesson.rec") == CommandResult {}
+  })
+}
+
+test "the 5 s start again at each show, and a late answer still counts" with scenarios {
+  with_tool(() => {
+    input = """
+      speech 1s
+      insert 0 "a"
+      silence 1s
+      speech 1s
+      insert 1 "b"
+      retake
+      silence 4s
+      retake
+      silence 5s
+      insert 2 "c"
+      silence 1m
+      shown 2
+      insert 0 "d"
+      """
+
+    expect record_with_editor("out", input).stderr.lines()[2] == "1:12.000 dropped 1 stale edit"
+    expect read_file("out/final.txt") == "d"
+  })
+}

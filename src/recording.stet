@@ -125,7 +125,7 @@ pub fn Recording.handle(edit self, event: Event) -> Show? fails BadEdit | BadAns
 
       @lesson.add(piece)
     })
-    :change(_) | :text(_) if @editor.is_behind() => @editor.drop_edit()
+    :change(_) | :text(_) if @editor.is_behind() => @editor.drop_edit(@elapsed(), @rate)
     :change(change) => @change_text(change)
     :text(chars) => @replace_text(chars)
     :retake => return @retake()
@@ -185,7 +185,7 @@ fn Recording.retake(edit self) -> Show? {
   tell("{session_time} {@describe(cut)}")
   if not @editor.is_connected { return none }
   cursor = try cut.cursor
-  @editor.show(@recorder.text.text(), cursor)
+  @editor.show(@recorder.text.text(), cursor, @elapsed())
 }
 
 // This is due when the editor catches up, and when the session ends.
