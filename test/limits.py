@@ -30,7 +30,9 @@ def record(folder, pieces, *options):
     """Returns the exit code, the messages and the peak memory in kilobytes."""
     with open("messages", "w+") as messages:
         command = [PROGRAM, "record", folder, *options]
-        process = subprocess.Popen(command, stdin=subprocess.PIPE, stderr=messages, bufsize=0)
+        process = subprocess.Popen(
+            command, stdin=subprocess.PIPE, stdout=subprocess.DEVNULL, stderr=messages, bufsize=0
+        )
         try:
             for piece in pieces:
                 process.stdin.write(piece)
@@ -115,6 +117,17 @@ def check_busy_lesson(rounds):
     assert messages.count("refused") == rounds
     check_text("busy", "")
     shutil.rmtree("busy")
+    return peak
+
+
+def check_busy_editor(rounds):
+    """Repeats a show, a stale edit and an answer. Returns the peak memory."""
+    slip = b"speech 1s\n" + whole_text("alô") + b"retake\n" + insert(0, "erro")
+    session = [whole_text("olá"), *(slip + b"shown %d\n" % (show + 1) for show in range(rounds))]
+    code, messages, peak = record("shown", session, "--rate", "1", "--editor")
+    assert code == 0 and messages.count("dropped 1 stale edit\n") == rounds, messages[-200:]
+    check_text("shown", "olá")
+    shutil.rmtree("shown")
     return peak
 
 
@@ -238,6 +251,7 @@ def check_broken_input():
 ten_minutes, hour = check_lesson(10), check_lesson(60)
 check_same_memory(ten_minutes, hour)
 check_same_memory(check_busy_lesson(1000), check_busy_lesson(200_000))
+check_same_memory(check_busy_editor(20_000), check_busy_editor(200_000))
 check_same_memory(check_long_lines(1), check_long_lines(10))
 check_largest_input()
 check_largest_whole_text()
