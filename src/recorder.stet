@@ -219,6 +219,13 @@ pub fn Recorder.retake(edit self, rule: PauseRule) -> Cut? {
   // The text is exactly what it was when the first removed sample arrived.
   claim if result is some(cut) { @text.chars() == (old @texts)[cut.instant] }
 
+  // The cursor goes to the earliest edit that was reversed, or after what that had deleted.
+  claim if result is some(cut) { (cut.cursor is none) == (cut.edits == 0) }
+  claim if result is some(cut) and cut.cursor is some(cursor) {
+    earliest = (old @history())[@history().size]
+    cursor == earliest.at + if earliest.kind is :erased { earliest.chars.size } else { 0 }
+  }
+
   // It never takes back a sample or an edit that has been written.
   claim @sound.start == old @sound.start and @keystrokes.start() == old @keystrokes.start()
   claim @written == old @written
@@ -233,6 +240,9 @@ pub fn Recorder.retake(edit self, rule: PauseRule) -> Cut? {
   var cursor: Size? = none
   while not @keystrokes.is_empty() and @keystrokes.instant(@keystrokes.end() - 1) > instant {
     invariant instant < @now() and @texts[instant] == (old @texts)[instant]
+    invariant if cursor is some(at) {
+      @history().size < edits_before and at == (old @history())[@history().size].cursor_before()
+    }
 
     cursor = @undo_keystroke()
   }
@@ -252,6 +262,7 @@ fn Recorder.undo_keystroke(edit self) -> Size {
   require not @keystrokes.is_empty()
   claim @history() == (old @history())[..old @keystrokes.end() - 1]
   claim @keystrokes.start() == old @keystrokes.start()
+  claim result == (old @history())[old @keystrokes.end() - 1].cursor_before()
 
   newest = @keystrokes.get(@keystrokes.end() - 1)
   @cut_sound(newest.instant)

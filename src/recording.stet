@@ -105,6 +105,19 @@ pub fn Recording.handle(edit self, event: Event) -> Show? fails BadEdit | BadAns
     @recorder.kept() == (old @recorder.kept()).followed_by(:change(change))
   }
 
+  // A whole text becomes the lesson's text, by edits that are added to its end.
+  claim if succeeds and event is :text(chars) and not old @editor.is_behind() {
+    @recorder.text.chars() == chars and @recorder.kept().only_adds_edits_to(old @recorder.kept())
+  }
+
+  // A stale edit never reaches the lesson, or takes any room.
+  claim if event is :change(_) | :text(_) and old @editor.is_behind() {
+    identical(@recorder, old @recorder)
+  }
+
+  // Nothing that the editor answers, or fails to answer, disturbs what's held.
+  claim if event is :shown(_) or fails BadAnswer(_) { identical(@recorder, old @recorder) }
+
   // Nothing leaves a retake's reach except by these two, which only drain to make room.
   claim never uses recorder.hand_over except [Recorder.hear, Recorder.change_text]
 
@@ -139,6 +152,14 @@ pub fn Recording.handle(edit self, event: Event) -> Show? fails BadEdit | BadAns
 }
 
 fn Recording.change_text(edit self, change: Edit) {
+  claim if succeeds {
+    @recorder.kept() == (old @recorder.kept()).followed_by(:change(change))
+  }
+
+  claim if succeeds {
+    @recorder.text.chars() == document.edited(old @recorder.text.chars(), change)
+  }
+
   if @recorder.text.refusal(change) is some(reason) { fail reason }
   @recorder.change_text(change, piece => {
     invariant @lesson.added == @recorder.written

@@ -20,6 +20,10 @@ pub spec fn Timeline.followed_by(self, piece: Piece) -> Timeline {
   }
 }
 
+pub spec fn Timeline.only_adds_edits_to(self, earlier: Timeline) -> Bool {
+  @samples == earlier.samples and earlier.edits.is_prefix_of(@edits)
+}
+
 // The text that these edits make, starting from nothing.
 pub spec fn text_after(edits: [TimedEdit]) -> [Char] {
   last = edits.last() else return []
