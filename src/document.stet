@@ -50,6 +50,7 @@ fn Document.gap_end(self) -> Size { @gap_start + @gap_size }
 
 pub fn Document.text(self) -> Text {
   claim result.bytes == utf8_of(@chars())
+  claim result.char_list() == @chars()
 
   var text = ""
   for char in @slots[..@gap_start] { text.push_char(char) }

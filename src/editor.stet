@@ -26,6 +26,8 @@ pub type Editor {
   pub readonly answered: Size = 0,  // the highest number that has been answered
   pub readonly dropped: Size = 0,   // how many stale edits haven't been reported yet
 } where answered <= shows
+  // Without `--editor`, no edit is ever stale.
+  claim @is_connected or @shows == 0
 
 pub fn Editor.new(is_connected: Bool) -> Editor { Editor { is_connected } }
 

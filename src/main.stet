@@ -65,6 +65,9 @@ Record is cli.Cli
 Replay is cli.Cli
 
 fn record(folder: Path, input: Path?, options: Record) -> u8 {
+  // However the session ends, the held minute is saved, unless the lesson can't be written.
+  claim after feed returned _ { Recording.finish called }
+
   rule = PauseRule {
     length: pcm.samples_in(options.pause, options.rate),
     quiet_level: options.quiet_level,
@@ -101,6 +104,8 @@ type UnsentShow { cause: io.Error }
 // Returns the exit code. Trouble with the session ends it, but what came before can still be saved,
 // so this only fails if the lesson can't be written.
 fn feed(edit events: Session, edit running: Recording) -> u8 {
+  claim if fails { Recording.handle failed io.Error(_) }
+
   events.each_event(event => pass_on(event, edit running)) catch e {
     running.report_dropped()
     return match e {

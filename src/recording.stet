@@ -11,6 +11,7 @@ import ./lesson
 import ./pauses { PauseRule }
 import ./pcm { Rate }
 import ./recorder { Capacity, Cut, Recorder, Room }
+import ./screen { Screen }
 import ./session { Event }
 import ./timeline
 
@@ -72,11 +73,17 @@ pub type Recording {
   // The lesson's writer has been given exactly what has drained.
   claim @lesson.added == @recorder.written
 
-  claim every method { @rule == old @rule }
+  claim every method {
+    @rule == old @rule and @editor.is_connected == old @editor.is_connected
+  }
 
 pub fn Recording.start(files: Files, rate: Rate, rule: PauseRule, has_editor: Bool) -> Recording {
   claim if succeeds {
     result.recorder.kept() == timeline.empty() and result.rule == rule
+  }
+
+  claim if succeeds {
+    result.is_in_step(screen.blank()) and result.editor.is_connected == has_editor
   }
 
   files.cuts.add(cuts_header)
@@ -117,6 +124,29 @@ pub fn Recording.handle(edit self, event: Event) -> Show? fails BadEdit | BadAns
 
   // Nothing that the editor answers, or fails to answer, disturbs what's held.
   claim if event is :shown(_) or fails BadAnswer(_) { identical(@recorder, old @recorder) }
+  claim if fails BadAnswer(_) { event is :shown(_) or old @editor.is_behind() }
+
+  // With `--editor`, an editor that obeys and answers stays in step, however late it is.
+  claim every seen: Screen {
+    if succeeds and @editor.is_connected and (old self).is_in_step(seen) {
+      @is_in_step(seen.after(event, result))
+    }
+  }
+
+  // It's told just when edits are reversed, and is behind from then until it answers that show.
+  claim if succeeds {
+    is_reversed = @recorder.kept().edits.size < (old @recorder.kept()).edits.size
+    (result is not none) == (@editor.is_connected and is_reversed)
+  }
+
+  claim if succeeds and result is some(show) { show.number == @editor.shows }
+  claim if succeeds {
+    @editor.shows == old @editor.shows + if result is none { 0 } else { 1 }
+  }
+
+  claim @editor.answered
+    == if succeeds and event is :shown(number) { number } else { old @editor.answered }
+  claim if event is :shown(number) { succeeds == (old @editor.answered < number <= @editor.shows) }
 
   // Nothing leaves a retake's reach except by these two, which only drain to make room.
   claim never uses recorder.hand_over except [Recorder.hear, Recorder.change_text]
@@ -160,6 +190,11 @@ fn Recording.change_text(edit self, change: Edit) {
     @recorder.text.chars() == document.edited(old @recorder.text.chars(), change)
   }
 
+  claim if fails BadEdit(_) {
+    not document.is_allowed(old @recorder.text.chars(), change, 1_048_576)
+      and identical(@recorder, old @recorder)
+  }
+
   if @recorder.text.refusal(change) is some(reason) { fail reason }
   @recorder.change_text(change, piece => {
     invariant @lesson.added == @recorder.written
@@ -169,6 +204,12 @@ fn Recording.change_text(edit self, change: Edit) {
 }
 
 fn Recording.replace_text(edit self, chars: [Char]) {
+  claim if succeeds { @recorder.text.chars() == chars }
+  claim if succeeds { @recorder.kept().only_adds_edits_to(old @recorder.kept()) }
+  claim if fails BadEdit(_) {
+    chars.size > 1_048_576 and identical(@recorder, old @recorder)
+  }
+
   // Leaving this to the insert would be too late, since the delete would have been made.
   if chars.size > @recorder.text.capacity() { fail BadEdit.text_too_long }
 
@@ -176,6 +217,16 @@ fn Recording.replace_text(edit self, chars: [Char]) {
   Difference { at, erased, typed } = difference.between(current, chars)
   if erased > 0 { @change_text(:delete(at, erased)) }
   if not typed.is_empty() { @change_text(:insert(at, typed)) }
+}
+
+// Whether the editor has exactly the lesson's text, or will have when it obeys the latest show.
+spec fn Recording.is_in_step(self, seen: Screen) -> Bool {
+  seen.shows.size == @editor.shows
+    and if @editor.answered == seen.shows.size {
+      seen.text == @recorder.text.chars()
+    } else {
+      seen.shows.last() is some(latest) and latest == @recorder.text.chars()
+    }
 }
 
 // Whether the lesson was cut back to the latest qualifying pause, or left alone if none was held.
@@ -192,6 +243,17 @@ spec fn is_retaken(before: Recorder, after: Recorder, rule: PauseRule) -> Bool {
 
 fn Recording.retake(edit self) -> Show? {
   claim is_retaken(old @recorder, @recorder, old @rule)
+  claim @editor.shows == old @editor.shows + if result is none { 0 } else { 1 }
+  claim @editor.answered == old @editor.answered
+  claim (result is not none)
+    == (@editor.is_connected and @recorder.kept().edits.size < (old @recorder.kept()).edits.size)
+  claim if result is some(show) {
+    show.number == @editor.shows and show.text.char_list() == @recorder.text.chars()
+  }
+
+  claim if result is none and @editor.is_connected {
+    @recorder.text.chars() == old @recorder.text.chars()
+  }
 
   session_time = @timestamp(@elapsed())
   cut = @recorder.retake(@rule) else {
