@@ -48,7 +48,7 @@ None.
   comes between the two.
 - If a `show` can't be written, the session ends with 2, and the lesson is saved complete. While the
   editor isn't reading, recording waits with no time limit, and the syncs go on. A signal then saves
-  the lesson within about 2 s, and may leave that `show` unsent or cut short.
+  the lesson after up to 2 s more, and may leave that `show` unsent or cut short.
 - The held minute has room for 65,536 edits, which may type or erase 2,097,152 characters in all.
   Typing that doesn't fit drains the oldest sound and edits early, so a retake can't reach as far.
 - Fixed memory also limits the text to 1,048,576 characters, and a session's line to 16 MiB.

@@ -25,10 +25,17 @@ moves the clock, so an edit or a retake happens right after the sound above it.
 | `pcm 480` | That many samples follow the line's end as raw bytes, low byte first |
 | `insert 4 "olá\n"` | Inserts a JSON string, after the first 4 characters (Unicode code points) |
 | `delete 4 2` | Deletes 2 characters, after the first 4 |
+| `text "olá\n"` | Gives the whole text as a JSON string, as after loading or formatting a file |
 | `retake` | Goes back to the end of the latest qualifying pause that's still held, or is refused |
+| `shown 1` | The editor's answer to `show 1` (see "Connecting an editor") |
 
 Blank lines and those that start with `#` are skipped. There are 48,000 samples a second (`--rate`).
 The end of the input, or Ctrl-C, saves the held minute.
+
+A `text` line is recorded as ordinary edits. The longest beginning that the old and new texts share is
+kept, and then the longest ending of what remains. What's between becomes one delete and then one
+insert, leaving out either if it's empty. A text of over 1,048,576 characters ends the session, and
+none of it is applied.
 
 ## Where a retake cuts
 A pause is at least 300 ms (`--pause`) in which no sample is loud, which means further than 1000 from
@@ -45,14 +52,71 @@ stumble. With 0s, one loud sample is enough. This has two limits:
 The cut falls at the pause's end. An edit at exactly that instant stays, so starter code that's loaded
 before any sound survives every retake.
 
+## Connecting an editor
+Run `record FOLDER --editor`, write the session to its standard input, and read its standard output.
+Both are UTF-8. The lesson's text starts empty, so send a `text` line if the editor has any, and then
+each change in order, as `insert`, `delete` or `text`. Sound and retakes share that input, so write
+whole lines, and never between `pcm` and the end of its samples.
+
+Each retake that reverses at least one edit prints this at once. Nothing else is printed there.
+
+    show N CURSOR "text"
+
+- N counts these lines from 1.
+- CURSOR is the position of the earliest edit reversed, or just after the restored characters if that
+  was a delete. Like all positions, it counts code points, and not bytes or UTF-16 units.
+- The text is the whole text after the retake, as a JSON string, with letters such as ç unescaped.
+  Only LF ends the line, which may be a little over 6 MiB long.
+
+The editor replaces all its text with that, moves its cursor, and sends `shown N` before any further
+edit. It doesn't send the replacement as an edit. N must have been printed, and be higher than any
+answered before, so an editor that finds several shows waiting need only answer the last. Any other
+`shown` is a bad line, which ends the session with 1 and saves the lesson.
+
+From a `show` until the answer to the latest one, every edit is stale, since it was made to text
+that's gone. It's dropped unchecked, and a `text` line counts as one. Sound and retakes go on. When
+the wait or the session ends, the number dropped is reported on standard error. A stale edit is a bad
+line if it's malformed, or if more than 5 s of sound has arrived since the latest `show`, counting any
+that was taken back.
+
+Here a file plays the editor's part. Of the recorder's four lines, only `show` is on standard output.
+
+    $ cat demo/editor.txt
+    text "# aula\n"
+    speech 1s
+    insert 7 "pirnt"
+    retake
+    # The editor hasn't read the show yet, so this key is stale.
+    insert 12 "("
+    # Now it has replaced its text.
+    shown 1
+    speech 1s
+    insert 7 "print()\n"
+    $ tmp/retake record tmp/live --editor < demo/editor.txt
+    0:01.000 took back 0:01.000 and 1 edit, to 0:00.000
+    show 1 7 "# aula\n"
+    0:01.000 dropped 1 stale edit
+    saved 0:01.000 with 1 cut
+    $ tmp/retake text tmp/live/lesson.rec
+    # aula
+    print()
+
+If a `show` can't be written, the cut stands, the lesson is saved complete, and the exit code is 2.
+While the editor isn't reading, recording may wait, but the syncs go on and a signal still saves the
+lesson. So keep reading while you write, or each side may wait for the other. If standard error is a
+pipe, read that too, since the syncs do wait while it's full.
+
+Without `--editor`, standard output stays empty and no edit is stale.
+
 ## What it writes
 The folder has to be new or empty.
 - `lesson.rec` is the continuous lesson, sound and edits together. src/lesson.stet gives its format.
 - `cuts.csv` has a row for each cut: when it was asked for, where in the lesson it fell, and how many
   samples and edits it removed.
-- `final.txt` is the editor's text when the session ended.
+- `final.txt` is the lesson's text when the session ended.
 
-It exits with 1 for a mistake in a session or a lesson, and 2 for a bad option or trouble with a file.
+It exits with 1 for a mistake in a session or a lesson, and 2 for a bad option, trouble with a file
+or a `show` that can't be written.
 
 An hour at 48 kHz records in under a second, in about 22 MB of memory. The longest line that a
 session may have briefly takes about 100 MB more. A retake takes at most about 7 ms to find its pause.
@@ -61,8 +125,16 @@ session may have briefly takes about 100 MB more. A retake takes at most about 7
 The proofs begin with a parsed event (`Recording.handle`), and end where pieces of the lesson are
 handed to the file's writer (`lesson.Writer.add`). They cover the calls that return, and most of
 them suppose that no write has failed.
-- Each sound and each edit is added to the end of the lesson, as it was given. An edit is only
-  refused if it's outside the text or would make it too long.
+- Each sound, and each edit that isn't stale, is added to the end of the lesson, as it was given. Such
+  an edit is only refused if it's outside the text or would make it too long.
+- A `text` line that isn't stale makes the lesson's text exactly that, by adding edits. If it's too
+  long, nothing changes. That they're just the one delete and the one insert is only tested.
+- With `--editor`, a `show` is made just when edits are reversed. Edits are stale from then until the
+  latest one is answered, and at no other time. A stale edit changes nothing in the lesson.
+- Once an editor that obeys has answered the latest `show`, its text is exactly the lesson's, however
+  their lines crossed. src/screen.stet says what such an editor does. Printing the `show` as a line,
+  with its cursor, is only tested.
+- Exactly the wrong answers are refused. Neither they nor an overdue stale edit change what's held.
 - A retake chooses the latest qualifying pause that's still held, which may be the lesson's start. If
   there's none, it changes nothing.
 - It never removes just a click: what goes has at least `--min-speech` of loud samples. That the
@@ -72,10 +144,11 @@ them suppose that no write has failed.
 - It never takes back a sample or an edit that has drained.
 - By the end, the writer has been given all that wasn't taken back and nothing else, once and in
   order, with each edit at its instant.
-- Replaying those edits gives exactly the editor's text, and that text is written to `final.txt`.
+- Replaying those edits gives exactly the lesson's text, and that text is written to `final.txt`.
   That the file has that name, and holds nothing else, is only tested.
-- Once the last minute is being saved, trouble with another file can't stop that. That a session
-  gets that far is only tested.
+- However a session ends, even by a wrong answer or an unsent `show`, it goes on to save the last
+  minute, unless a write to the lesson has failed. Trouble with another file can't stop that save.
+  That a signal ends a session whose editor hangs is only tested.
 - A check for a signal comes before each event. That the check notices one is only tested.
 - The rings have room for 60 s of sound, 65,536 edits and 2,097,152 characters, and never change
   size. Sound and edits drain together, and during a session only as far as it takes to make room.
@@ -94,8 +167,12 @@ never uses the call for standard error that a signal can't interrupt.
   block's end.
 - Reading options and sessions, passing each event on, the list of cuts, and playback. Random
   sessions go through the built program, and all that it writes and plays is compared with a model.
+- The 5 s limit and the reports of dropped edits, which are in that model too.
+- Editors on real pipes that lag, hang or die, even in the middle of a `show`. That the syncs go on
+  while one hangs is tested on the simulated disk.
 - That the whole process's memory is fixed. Its peak is compared between short and long runs: of an
-  ordinary lesson, of up to 200,000 retakes, and of single lines of sound. This needs Linux's /proc.
+  ordinary lesson, of up to 200,000 retakes or shows, and of single lines of sound. This needs
+  Linux's /proc.
 - That a power cut spares what was written over a second earlier, and its rows in `cuts.csv`. The
   disk is a simulated one with quick syncs, and the input comes at any pace.
 - Signals, even with a backlog of input or with messages that nobody reads.

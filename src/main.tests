@@ -918,3 +918,18 @@ test "the 5 s start again at each show, and a late answer still counts" with sce
     expect read_file("out/final.txt") == "d"
   })
 }
+
+const editor_demo: [u8] = embed "../demo/editor.txt"
+
+test "the exchange with an editor runs as README.md shows it" with scenarios {
+  with_tool(() => {
+    expect run_command("record live --editor", input: editor_demo.utf8_lossy()) == CommandResult {
+      stdout: "show 1 7 \"# aula\\n\"\n",
+      stderr: "0:01.000 took back 0:01.000 and 1 edit, to 0:00.000\n"
+        + "0:01.000 dropped 1 stale edit\n"
+        + "saved 0:01.000 with 1 cut\n",
+    }
+
+    expect run_command("text live/lesson.rec") == CommandResult { stdout: "# aula\nprint()\n" }
+  })
+}
