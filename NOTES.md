@@ -1,7 +1,11 @@
 # Notes
 
 ## Open questions
-None.
+- Where should a trimmed cut fall if `--trim` reaches sound that has drained? The ticket's three
+  limits allow that, but rules 4 and 8 don't, so the cut stops at the oldest held sample. When a
+  trim leaves less than `--pause` of its pause held, the next try can't be taken back to that pause.
+  Stopping `--pause` after the oldest held sample would allow it, but would trim less than the
+  ticket asks.
 
 ## Rules that must always hold
 1. A retake cuts my voice and my typing at the same instant.
@@ -18,6 +22,8 @@ None.
    lines and the recorder's crossed.
 10. No stale edit ever reaches the lesson, and no other edit is dropped.
 11. An editor that dies, hangs or answers wrongly never costs me the held minute.
+12. Trimming removes only quiet, and never more of it than I asked for.
+13. Trimming never reverses an edit that the same retake would have kept without it.
 
 ## Other rules
 - A pause qualifies if the loud samples between its end and the next pause, or the retake if that
@@ -25,7 +31,15 @@ None.
   speech has followed doesn't qualify, even if I typed in it.
 - `--min-speech` must be at least 0s and under 1m. With 0s, one loud sample is enough.
 - A click breaks a run of quiet, and a long run of loud typing can count as speech.
-- The cut falls at the pause's end, and removes any later clicks with the rest.
+- The cut removes any later clicks with the rest. It falls at the latest of these:
+  - `--trim` before the pause's end. That's at least 0s, which is the default, and under 1m.
+  - `--pause` after the end of the last loud sample before the pause, even a click or one that has
+    drained. If there's none, this is the lesson's start.
+  - The instant of my last edit at or before the pause's end, even an empty insert or delete. An edit
+    that was stale or taken back doesn't count, and nor does a `text` line that changed nothing.
+  - The oldest sample that's still held.
+- Every retake trims afresh, even at a pause that was trimmed before. The message and cuts.csv give
+  the place where the cut fell, and count the trimmed quiet in what was taken back.
 - An edit at exactly the cut's instant stays, and isn't counted in the message or in cuts.csv. So
   what I load before any sound survives every retake.
 - The quiet before the lesson's first loud sample is a pause however short it is, even if there's
