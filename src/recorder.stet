@@ -30,6 +30,7 @@ pub data Cut { instant: Size, samples: Size, edits: Size, cursor: Size? = none }
 // held or not, and `texts` has the text as it was when each of them arrived. `written` is all that
 // has been handed to `write`.
 pub type Recorder {
+  pub readonly rule: PauseRule,
   sound: Ring<i16>,
   keystrokes: Keystrokes,
   pub readonly text: Document,
@@ -79,6 +80,8 @@ pub type Recorder {
   // It never grows or shrinks.
   claim every method { @room() == old @room() }
 
+  claim every method { @rule == old @rule }
+
 // A `Capacity`, as it's found in the rings and the text that a recorder really has.
 pub spec data Room { samples: Int, keystrokes: Int, text: Int, letters: Int }
 
@@ -105,11 +108,12 @@ pub proof fn replays_to_text(recorder: Recorder) {
 }
 
 // Whether a qualifying pause that's still held ends at this instant.
-pub spec fn Recorder.has_pause_at(self, rule: PauseRule, instant: Int) -> Bool {
-  rule.qualifies_at(@sound, instant)
+pub spec fn Recorder.has_pause_at(self, instant: Int) -> Bool {
+  @rule.qualifies_at(@sound, instant)
 }
 
-pub fn Recorder.new(capacity: Capacity) -> Recorder {
+pub fn Recorder.new(capacity: Capacity, rule: PauseRule) -> Recorder {
+  claim result.rule == rule
   claim result.room() == Room {
     samples: capacity.samples,
     keystrokes: capacity.keystrokes,
@@ -118,6 +122,7 @@ pub fn Recorder.new(capacity: Capacity) -> Recorder {
   }
 
   Recorder {
+    rule,
     sound: Ring.new(capacity.samples, i16(0)),
     keystrokes: Keystrokes.new(capacity.keystrokes, capacity.letters),
     text: Document.new(capacity.text),
@@ -188,18 +193,18 @@ pub fn Recorder.change_text<E>(edit self, change: Edit, write: fn(Piece) fails E
 }
 
 // Cuts sound and text back to the latest qualifying pause. Returns none if none is held.
-pub fn Recorder.retake(edit self, rule: PauseRule) -> Cut? {
+pub fn Recorder.retake(edit self) -> Cut? {
   // It chooses the latest qualifying pause that's held. If there's none, it changes nothing.
-  claim if result is some(cut) { rule.qualifies_at(old @sound, cut.instant) }
+  claim if result is some(cut) { @rule.qualifies_at(old @sound, cut.instant) }
   claim every instant in old @sound.start..old @sound.end {
-    if rule.qualifies_at(old @sound, instant) { result is some(cut) and instant <= cut.instant }
+    if @rule.qualifies_at(old @sound, instant) { result is some(cut) and instant <= cut.instant }
   }
 
   claim if result is none { identical(self, old self) }
 
   // It never removes just a click.
   claim if result is some(cut) {
-    rule.loud_count(old @sound, cut.instant, old @now()) >= rule.min_speech
+    @rule.loud_count(old @sound, cut.instant, old @now()) >= @rule.min_speech
   }
 
   // It removes all the sound and all the edits after one instant, and nothing else.
@@ -234,7 +239,7 @@ pub fn Recorder.retake(edit self, rule: PauseRule) -> Cut? {
   claim never panics
   claim terminates
 
-  instant = try rule.latest_end(@sound)
+  instant = try @rule.latest_end(@sound)
   samples = @now() - instant
   edits_before = @keystrokes.end()
   var cursor: Size? = none

@@ -1,13 +1,12 @@
 import random
 import ./helpers { Item, insert, items_of }
 
-const rule = PauseRule { length: 2, quiet_level: 9, min_speech: 0 }
-
 // A recorder, and all that it has written.
 type Rig { recorder: Recorder, written: List<Item> = [] }
 
-fn Rig.new(samples: Size) -> Rig {
-  Rig { recorder: Recorder.new(Capacity { samples, keystrokes: 3, text: 6, letters: 8 }) }
+fn Rig.new(samples: Size, min_speech: Size = 0) -> Rig {
+  rule = PauseRule { length: 2, quiet_level: 9, min_speech }
+  Rig { recorder: Recorder.new(Capacity { samples, keystrokes: 3, text: 6, letters: 8 }, rule) }
 }
 
 fn Rig.hear(edit self, samples: [i16]) {
@@ -58,7 +57,7 @@ test "a retake keeps what was typed during the pause, and reverses the rest" {
   rig.hear([60])
   rig.change_text(:delete(2, 2))
   rig.hear([70])
-  expect rig.recorder.retake(rule) == Cut { instant: 3, samples: 2, edits: 1, cursor: 4 }
+  expect rig.recorder.retake() == Cut { instant: 3, samples: 2, edits: 1, cursor: 4 }
   expect rig.recorder.text.text() == "xação"
   rig.finish()
   expect rig.written
@@ -72,15 +71,15 @@ test "the cursor goes to the earliest edit reversed, or after what that had eras
   rig.hear([50])
   rig.change_text(earliest)
   rig.change_text(insert(0, "y"))
-  expect rig.recorder.retake(rule) == Cut { instant: 0, samples: 1, edits: 2, cursor }
+  expect rig.recorder.retake() == Cut { instant: 0, samples: 1, edits: 2, cursor }
 }
 
 test "each further retake goes back one more pause" {
   var rig = Rig.new(10)
   rig.hear([0, 0, 50, 0, 0, 60])
-  expect rig.recorder.retake(rule) == Cut { instant: 5, samples: 1, edits: 0 }
-  expect rig.recorder.retake(rule) == Cut { instant: 2, samples: 3, edits: 0 }
-  expect rig.recorder.retake(rule) is none
+  expect rig.recorder.retake() == Cut { instant: 5, samples: 1, edits: 0 }
+  expect rig.recorder.retake() == Cut { instant: 2, samples: 3, edits: 0 }
+  expect rig.recorder.retake() is none
 }
 
 test "a second try can be taken back to the same pause" {
@@ -88,7 +87,7 @@ test "a second try can be taken back to the same pause" {
   rig.hear([0, 0])
   for _ in 0..3 {
     rig.hear([50, 60])
-    expect rig.recorder.retake(rule) == Cut { instant: 2, samples: 2, edits: 0 }
+    expect rig.recorder.retake() == Cut { instant: 2, samples: 2, edits: 0 }
   }
 }
 
@@ -97,7 +96,7 @@ test "a retake is refused once an edit after the pause has drained early" {
   rig.hear([0, 0])
   for _ in 0..4 { rig.change_text(insert(0, "a")) }
   rig.hear([50])
-  expect rig.recorder.retake(rule) is none
+  expect rig.recorder.retake() is none
   expect rig.recorder.text.text() == "aaaa"
 }
 
@@ -107,8 +106,8 @@ test "edits made before any sound survive a cut to the start, even if they have 
   rig.hear([50])
   rig.change_text(:delete(0, 4))
   expect rig.written.size == 2
-  expect rig.recorder.retake(rule) == Cut { instant: 0, samples: 1, edits: 1, cursor: 4 }
-  expect rig.recorder.retake(rule) is none
+  expect rig.recorder.retake() == Cut { instant: 0, samples: 1, edits: 1, cursor: 4 }
+  expect rig.recorder.retake() is none
   expect rig.recorder.text.text() == "aaaa"
   rig.finish()
   expect rig.written == List.filled(4, Item.change(insert(0, "a")))
@@ -195,7 +194,7 @@ type MinSpeech = Int where 0 <= it <= 3
 
 // Every sample and letter depends on its step, so that one in the wrong place is noticed.
 fn check_against_model(window: Window, min_speech: MinSpeech, steps: [Step]) {
-  var rig = Rig.new(window), model = Model {}
+  var rig = Rig.new(window, min_speech), model = Model {}
   for number, step in steps {
     var is_loud = List<Bool>(), change: Edit? = none
     size = model.text().size
@@ -211,8 +210,7 @@ fn check_against_model(window: Window, min_speech: MinSpeech, steps: [Step]) {
         from = Int(at) % (size + 1)
         change = :delete(from, Int(count) % (size - from + 1))
       }
-      :retake =>
-        expect rig.recorder.retake(PauseRule { ..rule, min_speech }) == model.retake(min_speech)
+      :retake => expect rig.recorder.retake() == model.retake(min_speech)
     }
 
     samples = List.filled_by(is_loud.size, i => i16((number + i) % 10 + 10 * Int(is_loud[i])))

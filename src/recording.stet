@@ -56,7 +56,6 @@ pub fn Files.keep_synced(self) {
 
 pub type Recording {
   rate: Rate,
-  rule: PauseRule,
   recorder: Recorder,
   editor: Editor,
   lesson: lesson.Writer,
@@ -74,12 +73,12 @@ pub type Recording {
   claim @lesson.added == @recorder.written
 
   claim every method {
-    @rule == old @rule and @editor.is_connected == old @editor.is_connected
+    @recorder.rule == old @recorder.rule and @editor.is_connected == old @editor.is_connected
   }
 
 pub fn Recording.start(files: Files, rate: Rate, rule: PauseRule, has_editor: Bool) -> Recording {
   claim if succeeds {
-    result.recorder.kept() == timeline.empty() and result.rule == rule
+    result.recorder.kept() == timeline.empty() and result.recorder.rule == rule
   }
 
   claim if succeeds {
@@ -89,8 +88,7 @@ pub fn Recording.start(files: Files, rate: Rate, rule: PauseRule, has_editor: Bo
   files.cuts.add(cuts_header)
   Recording {
     rate,
-    rule,
-    recorder: Recorder.new(Capacity { samples: pcm.samples_in(held_time, rate) }),
+    recorder: Recorder.new(Capacity { samples: pcm.samples_in(held_time, rate) }, rule),
     editor: Editor.new(has_editor),
     lesson: lesson.Writer.start(files.lesson, rate),
     cuts: files.cuts,
@@ -160,7 +158,7 @@ pub fn Recording.handle(edit self, event: Event) -> Show? fails BadEdit | BadAns
     }
   }
 
-  claim if event is :retake { is_retaken(old @recorder, @recorder, old @rule) }
+  claim if event is :retake { is_retaken(old @recorder, @recorder) }
 
   match event {
     :sound(samples) => @recorder.hear(samples, piece => {
@@ -230,19 +228,19 @@ spec fn Recording.is_in_step(self, seen: Screen) -> Bool {
 }
 
 // Whether the lesson was cut back to the latest qualifying pause, or left alone if none was held.
-spec fn is_retaken(before: Recorder, after: Recorder, rule: PauseRule) -> Bool {
+spec fn is_retaken(before: Recorder, after: Recorder) -> Bool {
   if after.now() == before.now() {
     identical(after, before)
-      and every instant in 0..before.now() { not before.has_pause_at(rule, instant) }
+      and every instant in 0..before.now() { not before.has_pause_at(instant) }
   } else {
-    before.has_pause_at(rule, after.now())
+    before.has_pause_at(after.now())
       and after.kept().is_cut_from(before.kept(), after.now())
-      and every later in after.now() + 1..before.now() { not before.has_pause_at(rule, later) }
+      and every later in after.now() + 1..before.now() { not before.has_pause_at(later) }
   }
 }
 
 fn Recording.retake(edit self) -> Show? {
-  claim is_retaken(old @recorder, @recorder, old @rule)
+  claim is_retaken(old @recorder, @recorder)
   claim @editor.shows == old @editor.shows + if result is none { 0 } else { 1 }
   claim @editor.answered == old @editor.answered
   claim (result is not none)
@@ -256,7 +254,7 @@ fn Recording.retake(edit self) -> Show? {
   }
 
   session_time = @timestamp(@elapsed())
-  cut = @recorder.retake(@rule) else {
+  cut = @recorder.retake() else {
     tell("{session_time} retake refused: there's no earlier pause left to go back to")
     return none
   }
