@@ -1,6 +1,6 @@
-// Finds the pause that a retake goes back to.
+// Finds the pause that a retake goes back to, and how far into it the cut may fall.
 //
-// Nothing is worked out while sound arrives. The held sound is searched when a retake asks, so
+// No pause is looked for while sound arrives. The held sound is searched when a retake asks, so
 // there's no list of pauses to keep in step with cuts.
 must only panic explicitly
 
@@ -12,7 +12,10 @@ pub type Level = Int where 0 <= it <= 32_767
 // The quiet before the lesson's first loud sample is one too, even if there's none.
 //
 // It qualifies if `min_speech` loud samples come before the next one. Fewer are just a click.
-pub data PauseRule { length: Size, quiet_level: Level, min_speech: Size } where length > 0
+//
+// A cut may fall up to `trim` samples before its end.
+pub data PauseRule { length: Size, quiet_level: Level, min_speech: Size, trim: Size = 0 }
+  where length > 0
 
 fn PauseRule.is_quiet(self, sample: i16) -> Bool { Int(sample).abs() <= @quiet_level }
 
@@ -62,7 +65,7 @@ pub fn PauseRule.latest_end(self, sound: Ring<i16>) -> Size? {
 
   var until = sound.end
   spec var next = sound.end  // This is the end of the pause that was last passed over, if any.
-  while @last_loud(sound, until) is some(last) {
+  while @last_loud(sound, sound.start, until) is some(last) {
     // What has been searched is some quiet, and then nothing but clicks and their pauses.
     invariant next == sound.end or @ends_at(sound, next)
     invariant every instant in until..next { @is_quiet(sound.at(instant)) }
@@ -75,6 +78,17 @@ pub fn PauseRule.latest_end(self, sound: Ring<i16>) -> Size? {
   }
 
   none
+}
+
+// Returns the earliest instant at which the sound lets this pause be cut. The pause may have begun
+// before the held sound, so `drained_loud` is the last loud sample that's no longer held.
+pub fn PauseRule.earliest_cut(self, sound: Ring<i16>, end: Size, drained_loud: Size?) -> Size {
+  require sound.start <= end <= sound.end
+
+  wanted = max(end - @trim, sound.start)
+  held_loud = @last_loud(sound, max(@pause_start(wanted), sound.start), end)
+  loud = (held_loud else drained_loud) else return wanted
+  max(wanted, loud + 1 + @length)
 }
 
 // Returns the end of the last pause before this loud sample, whether or not it qualifies.
@@ -131,17 +145,14 @@ fn PauseRule.first_loud(self, sound: Ring<i16>, from: Size, to: Size) -> Size? {
   none
 }
 
-fn PauseRule.last_loud(self, sound: Ring<i16>, until: Size) -> Size? {
-  require sound.start <= until <= sound.end
-  claim if result is some(found) {
-    sound.start <= found < until and not @is_quiet(sound.at(found))
-  }
-
-  claim every instant in sound.start..until {
+pub fn PauseRule.last_loud(self, sound: Ring<i16>, from: Size, to: Size) -> Size? {
+  require sound.start <= from <= to <= sound.end
+  claim if result is some(found) { from <= found < to and not @is_quiet(sound.at(found)) }
+  claim every instant in from..to {
     if not @is_quiet(sound.at(instant)) { result is some(found) and instant <= found }
   }
 
-  for instant in reverse sound.start..until {
+  for instant in reverse from..to {
     if not @is_quiet(sound.at(instant)) { return instant }
   }
 

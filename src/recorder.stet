@@ -26,6 +26,9 @@ pub data Capacity {
 // reversing the earliest of its edits left off, or none if it has no edits.
 pub data Cut { instant: Size, samples: Size, edits: Size, cursor: Size? = none }
 
+// `drained_loud` is the last loud sample that has been written, which a trim has to stay clear of.
+// Finding it means reading the quiet that drains, so it's only kept if the rule trims.
+//
 // The last three fields exist only in proofs. `heard` is every sample that hasn't been taken back,
 // held or not, and `texts` has the text as it was when each of them arrived. `written` is all that
 // has been handed to `write`.
@@ -34,6 +37,7 @@ pub type Recorder {
   sound: Ring<i16>,
   keystrokes: Keystrokes,
   pub readonly text: Document,
+  drained_loud: Size? = none,
   heard: ProofOnly<List<i16>> = proof_only([]),
   texts: ProofOnly<List<List<Char>>> = proof_only([]),
   pub readonly written: ProofOnly<Timeline> = proof_only(timeline.empty()),
@@ -192,7 +196,7 @@ pub fn Recorder.change_text<E>(edit self, change: Edit, write: fn(Piece) fails E
   @text.apply(change)
 }
 
-// Cuts sound and text back to the latest qualifying pause. Returns none if none is held.
+// Cuts sound and text back into the latest qualifying pause. Returns none if none is held.
 pub fn Recorder.retake(edit self) -> Cut? {
   // It chooses the latest qualifying pause that's held. If there's none, it changes nothing.
   claim if result is some(cut) { @rule.qualifies_at(old @sound, cut.instant) }
@@ -239,7 +243,7 @@ pub fn Recorder.retake(edit self) -> Cut? {
   claim never panics
   claim terminates
 
-  instant = try @rule.latest_end(@sound)
+  instant = @trimmed(try @rule.latest_end(@sound))
   samples = @now() - instant
   edits_before = @keystrokes.end()
   var cursor: Size? = none
@@ -260,6 +264,18 @@ pub fn Recorder.retake(edit self) -> Cut? {
   }
 
   Cut { instant, samples, edits: edits_before - @keystrokes.end(), cursor }
+}
+
+// Returns where to cut the pause that ends here. An edit that has drained is no later than the
+// oldest held sample, so only those that are held can stop the trim.
+fn Recorder.trimmed(self, end: Size) -> Size {
+  earliest = @rule.earliest_cut(@sound, end, @drained_loud)
+  for number in reverse @keystrokes.start()..@keystrokes.end() {
+    instant = @keystrokes.instant(number)
+    if instant <= end { return max(earliest, instant) }
+  }
+
+  earliest
 }
 
 // Takes back the newest keystroke, and the sound that came after it. Returns the cursor's position.
@@ -344,7 +360,12 @@ fn Recorder.drain_sound<E>(edit self, until: Int, write: fn(Piece) fails E) {
   while @sound.start < until {
     run = @sound.run(@sound.start, until)
     hand_over(:sound(run), write, edit @written)
-    @sound.drop_before(@sound.start + run.size)
+    run_end = @sound.start + run.size
+    if @rule.trim > 0 {
+      @drained_loud = @rule.last_loud(@sound, @sound.start, run_end) else @drained_loud
+    }
+
+    @sound.drop_before(run_end)
   }
 }
 

@@ -4,8 +4,8 @@ import ./helpers { Item, insert, items_of }
 // A recorder, and all that it has written.
 type Rig { recorder: Recorder, written: List<Item> = [] }
 
-fn Rig.new(samples: Size, min_speech: Size = 0) -> Rig {
-  rule = PauseRule { length: 2, quiet_level: 9, min_speech }
+fn Rig.new(samples: Size, min_speech: Size = 0, trim: Size = 0) -> Rig {
+  rule = PauseRule { length: 2, quiet_level: 9, min_speech, trim }
   Rig { recorder: Recorder.new(Capacity { samples, keystrokes: 3, text: 6, letters: 8 }, rule) }
 }
 
@@ -113,6 +113,44 @@ test "edits made before any sound survive a cut to the start, even if they have 
   expect rig.written == List.filled(4, Item.change(insert(0, "a")))
 }
 
+test "a trim takes what was asked for, but leaves a whole pause" {
+  (trim, instant) = each((0, 6), (1, 5), (3, 3), (4, 3), (99, 3))
+  var rig = Rig.new(10, trim: trim)
+  rig.hear([50, 0, 0, 0, 0, 0, 60])
+  expect rig.recorder.retake() == Cut { instant, samples: 7 - instant, edits: 0 }
+}
+
+test "a trim stops at the last edit in the pause, even one at its very end" {
+  instant = each(1..=4)
+  var rig = Rig.new(10, trim: 9)
+  rig.change_text(insert(0, "a"))
+  rig.hear(List.filled(instant, i16(0)))
+  rig.change_text(insert(1, "b"))
+  rig.hear(List.filled(4 - instant, i16(0)) + [50])
+  rig.change_text(insert(2, "c"))
+  expect rig.recorder.retake() == Cut { instant, samples: 5 - instant, edits: 1, cursor: 2 }
+  expect rig.recorder.text.text() == "ab"
+}
+
+test "a trim leaves a whole pause after a loud sample that has drained, and takes nothing written" {
+  (window, instant) = each((7, 3), (6, 3), (5, 3), (4, 3), (3, 4))
+  var rig = Rig.new(window, trim: 9)
+  rig.hear([50, 0, 0, 0, 0, 0, 60])
+  expect rig.recorder.retake() == Cut { instant, samples: 7 - instant, edits: 0 }
+  rig.finish()
+  expect rig.written == [Item.sample(50)].list() + List.filled(instant - 1, Item.sample(0))
+}
+
+test "a trim stops at an edit that has drained early" {
+  var rig = Rig.new(10, trim: 9)
+  rig.hear([0])
+  rig.change_text(insert(0, "a"))
+  rig.hear([0, 0, 0, 50])
+  for _ in 0..3 { rig.change_text(insert(0, "b")) }
+  expect rig.recorder.retake() == Cut { instant: 1, samples: 4, edits: 3, cursor: 0 }
+  expect rig.recorder.text.text() == "a"
+}
+
 // The model keeps the whole lesson in one list, of which the first `written` items are on disk. It
 // never reverses an edit: a retake shortens the list, and the text is replayed from the start.
 type Model { lesson: List<Item> = [], written: Int = 0 }
@@ -159,7 +197,20 @@ fn Model.add(edit self, item: Item, window: Int) {
   }
 }
 
-fn Model.retake(edit self, min_speech: Int) -> Cut? {
+// Moves a cut back from this item, by one sample at a time. It crosses no edit and nothing that's
+// written, and comes no nearer than a pause to a loud sample.
+fn Model.trimmed(self, pause_end: Int, trim: Int) -> Int {
+  var cut = pause_end
+  while pause_end - cut < trim and cut > @written and @lesson[cut - 1] is :sample(_) {
+    before = @lesson[..cut].filter(item => item is :sample(_))
+    if before.last_items(3).any(item => item is :sample(sample) and sample > 9) { break }
+    cut -= 1
+  }
+
+  cut
+}
+
+fn Model.retake(edit self, min_speech: Int, trim: Int) -> Cut? {
   var samples = List<(Int, i16)>()
   for index in @written..@lesson.size {
     if @lesson[index] is :sample(sample) { samples.push((index, sample)) }
@@ -173,7 +224,7 @@ fn Model.retake(edit self, min_speech: Int) -> Cut? {
     is_opening = first_loud == i and count_samples(@lesson[..@written]) == 0
     follows_quiet = i >= 2 and samples[i - 1].1 <= 9 and samples[i - 2].1 <= 9
     if (is_opening or follows_quiet) and speech >= min_speech {
-      removed = @lesson.split_off(samples[i].0)
+      removed = @lesson.split_off(@trimmed(samples[i].0, trim))
       return Cut {
         instant: count_samples(@lesson),
         samples: count_samples(removed),
@@ -191,10 +242,11 @@ fn Model.retake(edit self, min_speech: Int) -> Cut? {
 type Step = hear(List<Bool>) | pause | speak | type_in(u8, u8) | erase(u8, u8) | retake
 type Window = Int where 1 <= it <= 12
 type MinSpeech = Int where 0 <= it <= 3
+type Trim = Int where 0 <= it <= 12
 
 // Every sample and letter depends on its step, so that one in the wrong place is noticed.
-fn check_against_model(window: Window, min_speech: MinSpeech, steps: [Step]) {
-  var rig = Rig.new(window, min_speech), model = Model {}
+fn check_against_model(window: Window, min_speech: MinSpeech, trim: Trim, steps: [Step]) {
+  var rig = Rig.new(window, min_speech, trim), model = Model {}
   for number, step in steps {
     var is_loud = List<Bool>(), change: Edit? = none
     size = model.text().size
@@ -210,7 +262,7 @@ fn check_against_model(window: Window, min_speech: MinSpeech, steps: [Step]) {
         from = Int(at) % (size + 1)
         change = :delete(from, Int(count) % (size - from + 1))
       }
-      :retake => expect rig.recorder.retake() == model.retake(min_speech)
+      :retake => expect rig.recorder.retake() == model.retake(min_speech, trim)
     }
 
     samples = List.filled_by(is_loud.size, i => i16((number + i) % 10 + 10 * Int(is_loud[i])))
@@ -232,9 +284,10 @@ fn check_against_model(window: Window, min_speech: MinSpeech, steps: [Step]) {
 test "a recorder agrees with a model that keeps everything" (
   window: Window,
   min_speech: MinSpeech,
+  trim: Trim,
   steps: List<Step>,
 ) {
-  check_against_model(window, min_speech, steps)
+  check_against_model(window, min_speech, trim, steps)
 }
 
 test "they also agree in long sessions, in which every ring wraps many times" {
@@ -248,5 +301,5 @@ test "they also agree in long sessions, in which every ring wraps many times" {
     else => :retake
   })
 
-  check_against_model(each(5, 12), each(0, 2, 3), steps)
+  check_against_model(each(5, 12), each(0, 2, 3), each(0, 1, 12), steps)
 }
