@@ -46,7 +46,8 @@ data Record {
   rate: Rate = 48_000,              // samples a second
   pause: PauseLength = 300ms,       // the shortest quiet that counts as a pause
   quiet_level: Level = 1000,        // the loudest sample that counts as quiet
-  min_speech: SpeechLength = 20ms,  // how much loud sound has to follow a pause
+  min_speech: UnderAMinute = 20ms,  // how much loud sound has to follow a pause
+  trim: UnderAMinute = 0s,          // move each cut up to this much earlier, into the pause
   editor: Bool,                     // keep an editor in step, by printing the text after a retake
 }
 
@@ -57,7 +58,7 @@ data Replay {
 type LessonTime = Duration where it >= 0s, "can't be negative"
 type PauseLength = Duration where 0s < it < recording.held_time, "must be between 0s and 1m"
 
-type SpeechLength = Duration
+type UnderAMinute = Duration
   where 0s <= it < recording.held_time, "must be at least 0s and under 1m"
 
 Command is cli.Cli
@@ -72,6 +73,7 @@ fn record(folder: Path, input: Path?, options: Record) -> u8 {
     length: pcm.samples_in(options.pause, options.rate),
     quiet_level: options.quiet_level,
     min_speech: pcm.samples_in(options.min_speech, options.rate),
+    trim: pcm.samples_in(options.trim, options.rate),
   }
 
   var events = Session.new(io.reader_or_stdin(input), options.rate)
