@@ -175,6 +175,15 @@ def check_most_clicks():
     assert code == 0 and "took back 1:00.000 and 0 edits, to 0:00.000" in messages, messages
 
 
+def check_longest_trim():
+    """A retake looks past the most edits, and trims nearly a minute, up to speech that has drained."""
+    keystrokes = (insert(0, "ç") + b"delete 0 1\n") * 32_768
+    session = [b"speech 1s\nsilence 59.2s\nspeech 1s\n", keystrokes, b"retake\n"]
+    code, messages, _ = record("trimmed", session, "--rate", "384000", "--trim", "59.999999s")
+    assert code == 0 and "took back 0:59.900 and 65,536 edits, to 0:01.300" in messages, messages
+    check_text("trimmed", "")
+
+
 def check_reach():
     """A retake reverses 65,536 edits, or 2,097,152 characters. One more drains its pause early."""
     keystrokes = (insert(0, "ç") + b"delete 0 1\n") * 32_768
@@ -256,6 +265,7 @@ check_same_memory(check_long_lines(1), check_long_lines(10))
 check_largest_input()
 check_largest_whole_text()
 check_most_clicks()
+check_longest_trim()
 check_reach()
 check_stop()
 check_stop_with_backlog()

@@ -3,6 +3,7 @@
 
 This covers what lies on either side of the proofs: parsing, the file's bytes, cuts.csv and playback.
 """
+import collections
 import json
 import os
 import pathlib
@@ -18,9 +19,10 @@ LETTERS = 'aç🐍\n\r\0"\\ #\x7f\xa0\u0301\u2028\ufeff'
 class Model:
     """Keeps the whole lesson, and the text before each edit, so it never reverses one."""
 
-    def __init__(self, rate, pause, quiet_level, min_speech, has_editor):
+    def __init__(self, rate, pause, quiet_level, min_speech, trim, has_editor):
         self.rate, self.pause, self.quiet_level = rate, pause, quiet_level
-        self.min_speech = min_speech
+        self.min_speech, self.trim = min_speech, trim
+        self.deciding_limits = collections.Counter()
         self.sound, self.text, self.earlier_texts = [], "", []
         self.drained = self.heard = self.refusals = 0
         self.rows = []
@@ -80,7 +82,7 @@ class Model:
             is_short = end - start < self.pause
             is_held = self.drained == 0 if is_short else end - self.pause >= self.drained
             if is_held and sum(loud[end:next_start]) >= self.min_speech:
-                cut = end
+                cut = self.trimmed(start, end)
                 break
             next_start = start
         if cut is None:
@@ -97,6 +99,20 @@ class Model:
         removed = len(self.sound) - cut
         self.rows.append(f"{self.time(self.heard)},{self.time(cut)},{cut},{removed},{edits}")
         del self.sound[cut:]
+
+    def trimmed(self, start, end):
+        edits = [made for made, _, _ in self.earlier_texts if made <= end]
+        limits = {
+            "trim": end - self.trim,
+            "loud" if start > self.drained else "drained loud": start + self.pause if start else 0,
+            "edit": max(edits, default=0),
+            "held": self.drained,
+        }
+        cut = max(limits.values())
+        deciding = [name for name, limit in limits.items() if limit == cut]
+        if len(deciding) == 1:
+            self.deciding_limits.update(deciding)
+        return cut
 
     def time(self, samples):
         ms = samples * 1000 // self.rate
@@ -140,6 +156,8 @@ def draw_event(rng, model):
     # Lengths and levels lie on either side of each limit.
     minute = 60 * model.rate
     limits = [0, model.pause, model.min_speech, minute - model.pause, minute]
+    if model.trim:
+        limits += [model.trim, model.trim + model.pause, minute - 2 * model.pause]
     near = rng.choice([*limits, rng.randrange(9 * model.rate)])
     level = model.quiet_level
     levels = [0, level, -level] if kind == "quiet" else [level + 1, -level - 1, -32_768, 0x0A0D]
@@ -154,20 +172,21 @@ def play(command, *options):
     return subprocess.check_output([PROGRAM, command, "out/lesson.rec", *options])
 
 
-def check_session(seed, has_editor):
+def check_session(seed, has_editor, trim_ms=0, rates=(1, 2, 3, 7, 10, 100, 1000)):
     rng = random.Random(seed)
-    rate = rng.choice([1, 2, 3, 7, 10, 100, 1000])
+    rate = rng.choice(rates)
     pause_ms = rng.choice([1, 300, 1000, 2500, 20_000])
     level = rng.choice([0, 1000, 32_766])
     speech_ms = rng.choice([0, 20, 20, 1500, 10_000])
     pause, min_speech = (pause_ms * rate + 999) // 1000, (speech_ms * rate + 999) // 1000
-    model = Model(rate, pause, level, min_speech, has_editor)
+    model = Model(rate, pause, level, min_speech, (trim_ms * rate + 999) // 1000, has_editor)
     events = rng.randrange(80)
     session = b"".join(draw_event(rng, model) for _ in range(events) if not model.is_overdue)
     model.report_dropped()
 
     options = f"--rate {rate} --pause {pause_ms}ms --quiet-level {level}".split()
     options += ["--min-speech", f"{speech_ms}ms"] + ["--editor"] * has_editor
+    options += ["--trim", f"{trim_ms}ms"] * (trim_ms > 0)
     result = subprocess.run([PROGRAM, "record", "out", *options], input=session, capture_output=True)
     messages = result.stderr.decode()
     assert result.returncode == (1 if model.is_overdue else 0), seed
@@ -188,3 +207,11 @@ cuts = sum(len(check_session(seed, has_editor=False).rows) for seed in range(100
 assert cuts > 100, "the sessions hardly try a retake"
 waits = sum(len(check_session(seed, has_editor=True).drop_reports) for seed in range(100, 300))
 assert waits > 30, "the sessions hardly have a stale edit"
+
+deciding_limits = collections.Counter()
+for seed in range(300, 600):
+    trim_ms = [1, 1500, 10_000, 30_000, 59_999][seed % 5]
+    model = check_session(seed, has_editor=seed % 2 == 0, trim_ms=trim_ms, rates=(1, 2, 3, 7, 10))
+    deciding_limits += model.deciding_limits
+for limit in ["trim", "loud", "drained loud", "edit", "held"]:
+    assert deciding_limits[limit] >= 5, f"the limit '{limit}' hardly ever decides a cut"
