@@ -19,6 +19,10 @@ pub data PauseRule { length: Size, quiet_level: Level, min_speech: Size, trim: S
 
 fn PauseRule.is_quiet(self, sample: i16) -> Bool { Int(sample).abs() <= @quiet_level }
 
+pub spec fn PauseRule.is_loud(self, sample: i16) -> Bool {
+  sample < -@quiet_level or sample > @quiet_level
+}
+
 // Whether a pause that's still held ends at this instant, with a loud sample. Its last `length`
 // samples have to be held, or all of it if it's a shorter one at the lesson's start.
 pub spec fn PauseRule.ends_at(self, sound: Ring<i16>, instant: Int) -> Bool {
@@ -52,6 +56,11 @@ pub spec fn PauseRule.loud_count(self, sound: Ring<i16>, from: Int, to: Int) -> 
   is_loud =
     sound.start < to <= sound.end and not (-@quiet_level <= sound.at(to - 1) <= @quiet_level)
   @loud_count(sound, from, to - 1) + if is_loud { 1 } else { 0 }
+}
+
+pub proof fn counts_no_less(rule: PauseRule, sound: Ring<i16>, earlier: Int, from: Int, to: Int) {
+  require earlier <= from
+  claim rule.loud_count(sound, earlier, to) >= rule.loud_count(sound, from, to)
 }
 
 // Returns the end of the latest pause that qualifies.

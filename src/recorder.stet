@@ -51,6 +51,14 @@ pub type Recorder {
   claim @heard.size == @sound.end
   claim every instant in @sound.start..@sound.end { @sound.at(instant) == @heard[instant] }
 
+  // `drained_loud` is a loud sample that has drained. If the rule trims, no later one has.
+  claim if @drained_loud is some(loud) { loud < @sound.start and @rule.is_loud(@heard[loud]) }
+  claim every instant in 0..@sound.start {
+    if @rule.trim > 0 and @rule.is_loud(@heard[instant]) {
+      @drained_loud is some(loud) and instant <= loud
+    }
+  }
+
   // Replaying the edits that weren't taken back gives exactly the text.
   claim @text.chars() == replayed(@keystrokes.history)
 
@@ -114,6 +122,28 @@ pub proof fn replays_to_text(recorder: Recorder) {
 // Whether a qualifying pause that's still held ends at this instant.
 pub spec fn Recorder.has_pause_at(self, instant: Int) -> Bool {
   @rule.qualifies_at(@sound, instant)
+}
+
+pub spec fn Recorder.has_latest_pause_at(self, end: Int) -> Bool {
+  @has_pause_at(end) and every later in end + 1..@now() { not @has_pause_at(later) }
+}
+
+// Whether the pause that ends at `end` may be cut at this instant. The cut is in the held sound, at
+// most `trim` early, a whole pause after every loud sample before `end`, and at or after every edit
+// made by then.
+pub spec fn Recorder.allows_cut(self, end: Int, instant: Int) -> Bool {
+  max(@sound.start, end - @rule.trim) <= instant <= end <= @now()
+    and (every earlier in 0..end {
+      if @rule.is_loud(@heard[earlier]) { earlier + 1 + @rule.length <= instant }
+    })
+    and every keystroke in @history() {
+      if keystroke.instant <= end { keystroke.instant <= instant }
+    }
+}
+
+// Whether this is the earliest cut that's allowed in that pause.
+pub spec fn Recorder.trims_to(self, end: Int, instant: Int) -> Bool {
+  @allows_cut(end, instant) and every earlier in 0..instant { not @allows_cut(end, earlier) }
 }
 
 pub fn Recorder.new(capacity: Capacity, rule: PauseRule) -> Recorder {
@@ -198,13 +228,35 @@ pub fn Recorder.change_text<E>(edit self, change: Edit, write: fn(Piece) fails E
 
 // Cuts sound and text back into the latest qualifying pause. Returns none if none is held.
 pub fn Recorder.retake(edit self) -> Cut? {
-  // It chooses the latest qualifying pause that's held. If there's none, it changes nothing.
-  claim if result is some(cut) { @rule.qualifies_at(old @sound, cut.instant) }
-  claim every instant in old @sound.start..old @sound.end {
-    if @rule.qualifies_at(old @sound, instant) { result is some(cut) and instant <= cut.instant }
+  // It chooses the latest qualifying pause that's held, and trims it as far as it may.
+  claim if result is some(cut) {
+    any end in 0..old @now() {
+      (old self).has_latest_pause_at(end) and (old self).trims_to(end, cut.instant)
+    }
   }
 
-  claim if result is none { identical(self, old self) }
+  // It's only refused if there's none, and then it changes nothing.
+  claim if result is none {
+    identical(self, old self)
+      and every instant in 0..old @now() { not (old self).has_pause_at(instant) }
+  }
+
+  // Trimming removes only quiet, and no more than was asked for.
+  claim every end in 0..old @now() {
+    if (old self).has_latest_pause_at(end) {
+      0 <= end - @now() <= @rule.trim
+        and every instant in @now()..end { not @rule.is_loud((old @heard)[instant]) }
+    }
+  }
+
+  // It keeps just the edits that a cut at the pause's end would.
+  claim every end in 0..old @now() {
+    if (old self).has_latest_pause_at(end) {
+      every number, keystroke in old @history() {
+        (number < @history().size) == (keystroke.instant <= end)
+      }
+    }
+  }
 
   // It never removes just a click.
   claim if result is some(cut) {
@@ -243,7 +295,9 @@ pub fn Recorder.retake(edit self) -> Cut? {
   claim never panics
   claim terminates
 
-  instant = @trimmed(try @rule.latest_end(@sound))
+  end = try @rule.latest_end(@sound)
+  instant = @trimmed(end)
+  proof pauses.counts_no_less(@rule, @sound, instant, end, @now())
   samples = @now() - instant
   edits_before = @keystrokes.end()
   var cursor: Size? = none
@@ -269,6 +323,9 @@ pub fn Recorder.retake(edit self) -> Cut? {
 // Returns where to cut the pause that ends here. An edit that has drained is no later than the
 // oldest held sample, so only those that are held can stop the trim.
 fn Recorder.trimmed(self, end: Size) -> Size {
+  proved require @has_pause_at(end)
+  claim @trims_to(end, result)
+
   earliest = @rule.earliest_cut(@sound, end, @drained_loud)
   for number in reverse @keystrokes.start()..@keystrokes.end() {
     instant = @keystrokes.instant(number)

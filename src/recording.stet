@@ -227,15 +227,16 @@ spec fn Recording.is_in_step(self, seen: Screen) -> Bool {
     }
 }
 
-// Whether the lesson was cut back to the latest qualifying pause, or left alone if none was held.
+// Whether the lesson was cut and trimmed at the latest qualifying pause, or left alone if none was
+// held.
 spec fn is_retaken(before: Recorder, after: Recorder) -> Bool {
   if after.now() == before.now() {
     identical(after, before)
       and every instant in 0..before.now() { not before.has_pause_at(instant) }
   } else {
-    before.has_pause_at(after.now())
-      and after.kept().is_cut_from(before.kept(), after.now())
-      and every later in after.now() + 1..before.now() { not before.has_pause_at(later) }
+    after.kept().is_cut_from(before.kept(), after.now()) and any end in 0..before.now() {
+      before.has_latest_pause_at(end) and before.trims_to(end, after.now())
+    }
   }
 }
 
