@@ -92,10 +92,10 @@ pub fn PauseRule.latest_end(self, sound: Ring<i16>) -> Size? {
 // Returns the earliest instant at which the sound lets this pause be cut. The pause may have begun
 // before the held sound, so `drained_loud` is the last loud sample that's no longer held.
 pub fn PauseRule.earliest_cut(self, sound: Ring<i16>, end: Size, drained_loud: Size?) -> Size {
-  require sound.start <= end <= sound.end
+  proved require @ends_at(sound, end)
 
   wanted = max(end - @trim, sound.start)
-  held_loud = @last_loud(sound, max(@pause_start(wanted), sound.start), end)
+  held_loud = @last_loud(sound, max(@pause_start(wanted), sound.start), @pause_start(end))
   loud = (held_loud else drained_loud) else return wanted
   max(wanted, loud + 1 + @length)
 }
