@@ -46,8 +46,9 @@
   none. It ends at that sample, and has to qualify like any other. After a cut to it, the next try
   has the lesson's first loud sample, and so can be taken back too.
 - A pause is still held while its last 300 ms (`--pause`) are, so a retake reaches back at most
-  59.7 s. A shorter one at the lesson's start is held only while no sound has drained, which is up to
-  a whole minute. After a cut, a retake reaches less far until the minute has filled again.
+  59.7 s before it trims. A shorter one at the lesson's start is held only while no sound has drained,
+  which is up to a whole minute. After a cut, a retake reaches less far until the minute has filled
+  again.
 - Each further retake goes back one more qualifying pause. Its cut then swallows the one before, and
   both keep their rows in cuts.csv.
 - A refused retake is reported on standard error. It isn't in cuts.csv, and the session goes on.

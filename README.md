@@ -26,7 +26,7 @@ moves the clock, so an edit or a retake happens right after the sound above it.
 | `insert 4 "olá\n"` | Inserts a JSON string, after the first 4 characters (Unicode code points) |
 | `delete 4 2` | Deletes 2 characters, after the first 4 |
 | `text "olá\n"` | Gives the whole text as a JSON string, as after loading or formatting a file |
-| `retake` | Goes back to the end of the latest qualifying pause that's still held, or is refused |
+| `retake` | Goes back to the latest qualifying pause that's still held, or is refused |
 | `shown 1` | The editor's answer to `show 1` (see "Connecting an editor") |
 
 Blank lines and those that start with `#` are skipped. There are 48,000 samples a second (`--rate`).
@@ -49,8 +49,22 @@ stumble. With 0s, one loud sample is enough. This has two limits:
 - A click still breaks a run of quiet, so quiet with clicks in it may not be a pause.
 - A long run of loud typing can count as speech.
 
-The cut falls at the pause's end. An edit at exactly that instant stays, so starter code that's loaded
-before any sound survives every retake.
+By default, the cut falls at the pause's end. An edit at exactly the cut's instant stays, so starter
+code that's loaded before any sound survives every retake.
+
+Words begin softly, so that can leave the start of a stumble in the lesson. `--trim DURATION` (from 0s,
+the default, to under 1m) moves each cut earlier, into the pause. It's rounded up to a whole sample.
+The pause is chosen as before, and the cut falls at the latest of these:
+- DURATION before the pause's end.
+- `--pause` after the last loud sample before that pause, even a click, so that a whole pause is left
+  before the next try. If there's no such sample, this is the lesson's start.
+- The instant of the last edit at or before the pause's end. That edit stays.
+- The oldest sample that's still held, since what has drained is never taken back.
+
+Every retake trims afresh, even at a pause that was trimmed before. The message and `cuts.csv` give the
+place where the cut fell, and count the trimmed quiet in what was taken back. If a trim reaches to
+within `--pause` of sound that has drained, that pause is no longer held, and the next try can't be
+taken back to it.
 
 ## Connecting an editor
 Run `record FOLDER --editor`, write the session to its standard input, and read its standard output.
@@ -138,9 +152,13 @@ them suppose that no write has failed.
 - A retake chooses the latest qualifying pause that's still held, which may be the lesson's start. If
   there's none, it changes nothing.
 - It never removes just a click: what goes has at least `--min-speech` of loud samples. That the
-  options reach the recorder as the right numbers of samples is only tested.
-- It removes the sample that ends that pause, and all the sound and edits after it, and leaves what
-  came before. The text is then exactly what it was when that sample arrived.
+  options, `--trim` among them, reach the recorder as the right numbers of samples is only tested.
+- The cut falls at the latest of the four limits in "Where a retake cuts", which with no trim is the
+  pause's end.
+- Trimming removes only quiet, and no more than `--trim`. It reverses no edit that a cut at the
+  pause's end would have kept.
+- A retake removes all the sound and edits after the cut, and leaves what came before. The text is
+  then exactly what it was when the first removed sample arrived.
 - It never takes back a sample or an edit that has drained.
 - By the end, the writer has been given all that wasn't taken back and nothing else, once and in
   order, with each edit at its instant.
