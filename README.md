@@ -136,48 +136,57 @@ An hour at 48 kHz records in under a second, in about 22 MB of memory. The longe
 session may have briefly takes about 100 MB more. A retake takes at most about 7 ms to find its pause.
 
 ## What's proved
-The proofs begin with a parsed event (`Recording.handle`), and end where pieces of the lesson are
-handed to the file's writer (`lesson.Writer.add`). They cover the calls that return, and most of
-them suppose that no write has failed.
+The proofs follow an event from when its line has been read (`Recording.handle`) until its sound or
+edit is handed to the writer of `lesson.rec` (`lesson.Writer.add`). Reading options and lines,
+printing a `show`, and the bytes in `lesson.rec` are only tested. Most of the rules suppose that no
+write has failed, and none covers a crash or another program that changes the files.
+
+Recording:
 - Each sound, and each edit that isn't stale, is added to the end of the lesson, as it was given. Such
   an edit is only refused if it's outside the text or would make it too long.
 - A `text` line that isn't stale makes the lesson's text exactly that, by adding edits. If it's too
-  long, nothing changes. That they're just the one delete and the one insert is only tested.
-- With `--editor`, a `show` is made just when edits are reversed. Edits are stale from then until the
-  latest one is answered, and at no other time. A stale edit changes nothing in the lesson.
-- Once an editor that obeys has answered the latest `show`, its text is exactly the lesson's, however
-  their lines crossed. src/screen.stet says what such an editor does. Printing the `show` as a line,
-  with its cursor, is only tested.
-- Exactly the wrong answers are refused. Neither they nor an overdue stale edit change what's held.
+  long, nothing changes. That it adds at most one delete and one insert is only tested.
+- There's room to hold 60 s of sound and 65,536 edits, which may type or erase 2,097,152 characters.
+  That room never changes size. Sound and edits drain together, and during a session only as far as
+  it takes to make room.
+- Less than 64 KiB of what has drained is left waiting to be written.
+
+Retakes:
 - A retake chooses the latest qualifying pause that's still held, which may be the lesson's start. If
   there's none, it changes nothing.
-- It never removes just a click: what goes has at least `--min-speech` of loud samples. That the
-  options, `--trim` among them, reach the recorder as the right numbers of samples is only tested.
-- The cut falls at the latest of the four limits in "Where a retake cuts", which with no trim is the
+- What it removes has at least `--min-speech` of loud samples, though they may all be clicks.
+- The cut falls at the latest of the four limits in "Where a retake cuts". With no trim, that's the
   pause's end.
 - Trimming removes only quiet, and no more than `--trim`. It reverses no edit that a cut at the
   pause's end would have kept.
 - A retake removes all the sound and edits after the cut, and leaves what came before. The text is
   then exactly what it was when the first removed sample arrived.
 - It never takes back a sample or an edit that has drained.
+
+With `--editor`:
+- A retake makes a `show` if it reverses an edit, and not otherwise. Edits are stale from then until
+  the latest `show` is answered, and at no other time. A stale edit changes nothing in the lesson.
+- If an editor follows "Connecting an editor", its text is exactly the lesson's once it has answered
+  the latest `show`, however late. src/screen.stet says what such an editor does.
+- `shown N` is accepted if that `show` was made and N is higher than any answered before. Any other
+  answer is refused, and leaves the held minute as it was.
+
+Saving:
+- When the input ends, or a bad line or an unsent `show` ends the session, the recorder goes on to
+  save the held minute. It does that before it finishes `final.txt` and `cuts.csv`, so a failure in
+  finishing them can't cost the minute. That an earlier failure of `cuts.csv` can't is only tested.
+- It checks for a signal before each event. That it notices Ctrl-C and then completes the save, even
+  if the editor hangs, is only tested. A second Ctrl-C, a kill or a failure to write `lesson.rec` can
+  lose the held minute.
 - By the end, the writer has been given all that wasn't taken back and nothing else, once and in
   order, with each edit at its instant.
 - Replaying those edits gives exactly the lesson's text, and that text is written to `final.txt`.
   That the file has that name, and holds nothing else, is only tested.
-- However a session ends, even by a wrong answer or an unsent `show`, it goes on to save the last
-  minute, unless a write to the lesson has failed. Trouble with another file can't stop that save.
-  That a signal ends a session whose editor hangs is only tested.
-- A check for a signal comes before each event. That the check notices one is only tested.
-- The rings have room for 60 s of sound, 65,536 edits and 2,097,152 characters, and never change
-  size. Sound and edits drain together, and during a session only as far as it takes to make room.
-- The writer keeps less than 64 KiB waiting after each piece, and decoding samples undoes encoding
-  them.
-- No index, sum or requirement can fail in src/recording.stet, the recorder, its rings, its text or
-  the search for a pause. They panic only if a count passes 2^56. That leaves out the writer and the
-  session's reader.
 
-The compiler also checks that the program only creates files and adds to their ends, and that it
-never uses the call for standard error that a signal can't interrupt.
+The code that holds, edits and cuts the lesson can't crash on a bad index or an overflow, unless a
+count passes 2^56. That leaves out reading the session and writing the files. The compiler also checks
+that the program only creates files and adds to their ends, and never prints a message in a way that
+a signal can't interrupt.
 
 ## What's only tested
 - That the writer's bytes read back as the pieces that it was given, and so that replaying the
