@@ -58,3 +58,55 @@ A retake that takes too much or too little, and can't be undone:
 
 Harmless, but not quite "rounded up to a whole sample": `--trim 0.3333333s` is refused, since it's finer
 than a microsecond, and `speech 1.0000009s` makes 48,000 samples and not 48,001.
+
+## 2027-01-08, at 8245fec
+No bug found. This review looked where the one above didn't, and its questions still stand.
+
+### What was tried
+- Every Unicode character, raw and escaped, through `text` lines, shows, final.txt and playback.
+- Odd folders (`.`, `..`, a dangling link, a name that isn't UTF-8), and a folder that's renamed,
+  copied, locked or played while recording, or whose name another recorder then takes.
+- 2,000 signals at random moments, as in the middle of a line or of `pcm` samples. Each lesson was
+  complete, and was a beginning of its input. In a real shell: Ctrl-Z and then `fg`, `bg`, `kill` or a
+  closed terminal, and Ctrl-C in a pipeline.
+- Real system calls made to fail in turn. None led to exit code 0 with a wrong file. Syncs slowed to
+  12 s each didn't hold up live sound.
+- Real time: 7 minutes each of live sound, of input stalled in the middle of a sample, of a stopped
+  process, of a hung editor and of a `wav` that nobody reads. Nothing was lost or timed out.
+- Memory by the clock. It creeps up by about 8 kB a minute, even when idle, but that's no leak: in a
+  copy that syncs every millisecond, it leveled off within 200 kB. README.md's figures for time and
+  memory are about right.
+
+### For the owner to decide
+Each was seen in the built program. The numbers go on from those above.
+
+Losing work:
+
+12. **Should one bad bit cost the rest of a lesson?** With one bit flipped 31 s into an hour, `wav`
+    gave 30.72 s, reported the damage and exited with 1. That's as NOTES.md says, but the other
+    59 minutes are intact in the file, and no command can play them.
+13. **Should Ctrl-C say that it's saving?** This is question 1 with a slow disk and no editor. With
+    syncs of 3 s each, Ctrl-C printed nothing for 17 s, and then had saved all 91 s. A second Ctrl-C,
+    a second after the first, left 30.72 s and an empty final.txt.
+
+A retake that takes too much or is refused:
+
+14. **Should the recorder warn when `--quiet-level` doesn't suit the room?** Nothing shows the
+    microphone's level, so a wrong setting is found by a retake that can't be undone.
+    - With a 60 Hz hum that peaks at 1100 in the gaps, a retake after two good 20 s sentences and a
+      1 s stumble took back all 45 s. At 900 it took back 1 s. Past the first minute, it's refused.
+    - After a good 20 s sentence and a pause, a stumble muttered at a level of 900 counted as quiet,
+      so the retake took back the sentence too.
+15. **Should a few `text` lines be able to use up the held minute?** A `text` line that changes both
+    ends of a file, as a rename may, counts as erasing and typing all that's between. With 20,000
+    characters, 53 such lines after `speech 5s / silence 1s` had a retake refused, though the pause
+    was only 10.6 s back. With 52 it worked. NOTES.md gives the limit, but the message says only that
+    no pause is left.
+
+Small things:
+- Removing cuts.csv or final.txt in mid-lesson ends in exit code 2 and no `saved` line, though all the
+  sound is saved. The teacher also sees the runtime's advice to programmers, such as "its last writes
+  may be lost. To handle that, call Disk.close". A removed final.txt isn't noticed until the end.
+- `--at` refuses a time such as `0:02.000`, which is how the messages and cuts.csv print it.
+- A terminal cuts a pasted line at 4,095 bytes, so a `samples` line of 4,800 recorded 818, with no
+  warning. Files and pipes have no such limit.
