@@ -9,11 +9,15 @@ import select
 import signal
 import socket
 import subprocess
+import time
 from subprocess import PIPE
 
 PROGRAM = os.environ["PROGRAM"]
 MAX_CHARS = 1 << 20
 LETTERS = 'aaaç🐍\n\r\0"\\ \x7f\u2028\ufeff'
+
+# If this script was started with SIGINT ignored, the program would inherit that.
+signal.signal(signal.SIGINT, signal.default_int_handler)
 
 
 def start(folder, *options, stdout=PIPE, stderr=PIPE):
@@ -75,6 +79,23 @@ def check_editor_hangs(folder, unread, stdout):
         process.terminate()
         assert process.wait(timeout=30) == -signal.SIGTERM
     check_slip_saved(folder, text)
+
+
+def check_second_ctrl_c():
+    """The editor stops reading during a 3 MB show, and Ctrl-C is pressed again a second later."""
+    text = "€" * MAX_CHARS
+    with start("pressed twice") as process:
+        send(process, *slip(text))
+        assert b"took back" in process.stderr.readline()
+        assert select.select([process.stdout], [], [], 30)[0]
+        process.send_signal(signal.SIGINT)
+        time.sleep(1)
+        is_told = select.select([process.stderr], [], [], 0)[0]
+        process.send_signal(signal.SIGINT)
+        assert process.wait(timeout=30) == -signal.SIGINT
+        messages = process.stderr.read().decode().splitlines()
+    check_slip_saved("pressed twice", text)
+    assert is_told and messages[:2] == ["saving the lesson", "saved 0:01.000 with 1 cut"], messages
 
 
 def check_stale_edits_take_no_room():
@@ -161,6 +182,7 @@ check_stale_edits_take_no_room()
 check_longest_show()
 check_editor_hangs("hung pipe", *os.pipe())
 check_editor_hangs("hung socket", *socket.socketpair())
+check_second_ctrl_c()
 check_editor_dies("dead", False, PIPE)
 check_editor_dies("dead midway", True, PIPE)
 check_editor_dies("dead with messages", False, subprocess.STDOUT)
