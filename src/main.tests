@@ -1,8 +1,9 @@
 // These tests run the real main on a simulated machine.
 import server/scenarios {
   becomes_true, check_concurrent, set_disk_fault, wait, CommandResult, read_file, read_file_bytes,
-  run_command, start_command, write_file,
+  run_command, start_command, write_file, HostProcess,
 }
+import unix { SignalKind }
 
 const stumble = """
   speech 2s
@@ -833,9 +834,11 @@ HungEditor is Stdout {
   fn write(self, _data: [u8]) { panic("a print would block the syncs") }
   fn flush(self) -> Stdout.flush { :done }
 
-  fn write_unbuffered(self, _data: [u8], _more_ms: Int) -> Stdout.write_unbuffered {
+  // It has taken one byte, so a write that's canceled still waits a while for it to take the rest.
+  fn write_unbuffered(self, _data: [u8], more_ms: Int) -> Stdout.write_unbuffered {
     _ = tasks.sleep(forever)
-    :canceled
+    _ = tasks.uncanceled(forever, () => tasks.sleep(Duration.from_ms(more_ms)))
+    :torn(1)
   }
 }
 
@@ -853,6 +856,108 @@ test "while the editor isn't reading, the syncs go on" with scenarios {
     scenarios.power_loss()
     expect drained.size > 64_000 and lesson_in("out") == drained
     expect read_file("out/cuts.csv") == "{cuts_header}1:42.000,1:41.000,101000,1000,1\n"
+  })
+}
+
+// What keeps the recorder from ending at once.
+type Delay = nothing | hung_editor | slow_syncs | slow_syncs_at_the_end | stalled_write
+
+// Starts a recorder that holds all of `slip`, and delays it.
+fn start_delayed(delay: Delay) -> HostProcess {
+  process =
+    start_command("record out --rate 100 {if delay is :hung_editor { "--editor" } else { "" }}")
+  process.type_text(slip)
+  wait(100ms)
+  if delay is :slow_syncs | :slow_syncs_at_the_end { set_disk_fault(:slow(3s)) }
+  if delay is :stalled_write { set_disk_fault(:stalled("out/lesson.rec")) }
+  if delay is :slow_syncs_at_the_end | :stalled_write { process.close_input() }
+  wait(1s)
+  process
+}
+
+table Stop | kind: SignalKind {
+  ctrl_c   | :int
+  shutdown | :term
+  hang_up  | :hup
+}
+
+type Milliseconds = Int where 0 <= it <= 1500
+type LaterStops = List<(Milliseconds, Stop)> where it.size <= 6
+
+test "whatever delays it, a signal is answered in a second, and no more of them stop the save" (
+  delay: Delay,
+  first: Stop,
+  later: LaterStops,
+) with scenarios {
+  scenarios.run(main_with_hung_editor, autostart: false, () => {
+    expect record_into("whole", slip).exit_code == 0
+    process = start_delayed(delay)
+    process.signal(first.kind)
+    expect becomes_true(1s, () => process.stderr().contains("saving the lesson"))
+    for (gap, stop) in later {
+      wait(Duration.from_ms(gap))
+      process.signal(stop.kind)
+    }
+
+    set_disk_fault(:ok)
+    exit_code = process.wait_for_exit(1m)
+    expect files_in("out") == files_in("whole")
+    expect process.stderr().lines()[1..] == ["saving the lesson", "saved 0:00.000 with 1 cut"]
+    expect exit_code == Int(first.kind.exit_code())
+      or later.any(((_, stop)) => exit_code == Int(stop.kind.exit_code()))
+  })
+}
+
+test "of several signals, it ends by SIGTERM, or else by SIGINT" with scenarios {
+  with_tool(() => {
+    (first, second, exit_code) = each(
+      (SignalKind.int, SignalKind.term, 143),
+      (SignalKind.term, SignalKind.hup, 143),
+      (SignalKind.int, SignalKind.hup, 130),
+    )
+
+    process = start_delayed(:slow_syncs)
+    process.signal(first)
+    wait(1s)
+    process.signal(second)
+    expect process.wait_for_exit(1m) == exit_code
+  })
+}
+
+test "SIGQUIT or a kill ends a save at once" with scenarios {
+  with_tool(() => {
+    process = start_delayed(:slow_syncs)
+    process.signal(:int)
+    wait(1s)
+    signal = each(SignalKind.quit, SignalKind.kill)
+    process.signal(signal)
+    expect process.wait_for_exit(10ms) == Int(signal.exit_code())
+  })
+}
+
+test "a save that hangs is ended a minute after the first signal" with scenarios {
+  with_tool(() => {
+    process = start_command("record out --rate 100")
+    wait(100ms)
+    set_disk_fault(each(scenarios.DiskFault.slow(1h), :stalled("out/lesson.rec")))
+    process.close_input()
+    wait(1s)
+    signal = each(Stop.all).kind
+    process.signal(signal)
+    wait(30s)
+    process.signal(:hup)
+    expect process.wait_for_exit(29s) is none
+    expect process.wait_for_exit(2s) == Int(signal.exit_code())
+  })
+}
+
+test "a save that fails after a signal is reported, and still ends by that signal" with scenarios {
+  with_tool(() => {
+    process = start_delayed(:nothing)
+    set_disk_fault(:full)
+    process.signal(:int)
+    expect process.wait_for_exit(1m) == 130
+    expect process.stderr().contains("retake: \"out/lesson.rec\": the disk is full\n")
   })
 }
 

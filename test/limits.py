@@ -18,6 +18,9 @@ PROGRAM = os.environ["PROGRAM"]
 RATE = 48_000
 MAX_CHARS = 1 << 20
 
+# If this script was started with SIGINT ignored, the program would inherit that.
+signal.signal(signal.SIGINT, signal.default_int_handler)
+
 
 def peak_memory(process):
     """Returns kilobytes, or 0 once it has exited. ru_maxrss would count this script too."""
@@ -210,8 +213,28 @@ def check_stop():
     check_text("stopped", "olá")
 
 
-def expect_saved_at_signal(process, folder):
+def check_ignored_signal(ignored):
+    """A signal that it's started to ignore, as by nohup or a script's &, doesn't end the session."""
+    with subprocess.Popen(
+        [PROGRAM, "record", ignored.name],
+        stdin=subprocess.PIPE,
+        stderr=subprocess.PIPE,
+        preexec_fn=lambda: signal.signal(ignored, signal.SIG_IGN),
+    ) as process:
+        process.stdin.write(b"retake\n")
+        process.stdin.flush()
+        assert b"refused" in process.stderr.readline()
+        process.send_signal(ignored)
+        time.sleep(0.2)
+        _, messages = process.communicate(b"speech 1s\n")
+    assert process.returncode == 0 and messages == b"saved 0:01.000 with 0 cuts\n", messages
+
+
+def expect_saved_at_signal(process, folder, presses=0):
     process.terminate()
+    for _ in range(presses):
+        time.sleep(0.5)
+        process.send_signal(signal.SIGINT)
     try:
         assert process.wait(timeout=30) == -signal.SIGTERM
     finally:
@@ -240,7 +263,7 @@ def check_stop_with_unread_messages():
         cuts = pathlib.Path("unread/cuts.csv")
         while process.poll() is None and not (cuts.exists() and "48000" in cuts.read_text()):
             time.sleep(0.01)
-        expect_saved_at_signal(process, "unread")
+        expect_saved_at_signal(process, "unread", presses=2)
     os.close(unread)
     os.close(messages)
 
@@ -268,6 +291,8 @@ check_most_clicks()
 check_longest_trim()
 check_reach()
 check_stop()
+check_ignored_signal(signal.SIGINT)
+check_ignored_signal(signal.SIGHUP)
 check_stop_with_backlog()
 check_stop_with_unread_messages()
 check_broken_input()
