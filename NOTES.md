@@ -24,6 +24,7 @@
 11. An editor that dies, hangs or answers wrongly never costs me the held minute.
 12. Trimming removes only quiet, and never more of it than I asked for.
 13. Trimming never reverses an edit that the same retake would have kept without it.
+14. Pressing Ctrl-C again never costs me the held minute.
 
 ## Other rules
 - A pause qualifies if the loud samples between its end and the next pause, or the retake if that
@@ -69,9 +70,13 @@
 - Fixed memory also limits the text to 1,048,576 characters, and a session's line to 16 MiB.
 - A bad line, an edit that doesn't fit the text or a failure to read ends the session. All that came
   before is saved as a complete lesson.
-- SIGINT, SIGTERM and SIGHUP save the lesson, and then end the program by that signal. Input that it
-  hadn't reached is ignored, even if it had arrived. A message that nobody reads is dropped after
-  about 5 s. A second Ctrl-C, SIGQUIT or a save that takes over a minute is the same as a kill.
+- The first SIGINT, SIGTERM or SIGHUP prints `saving the lesson` within a second, even if the input
+  has already ended. The lesson is then saved, however many more come. Input that it hadn't reached
+  is ignored, even if it had arrived. A message that nobody reads is dropped after about 5 s.
+- It then ends by SIGTERM if that came, or else by SIGINT, or else by SIGHUP, even if the save failed.
+  A signal that it was started to ignore, as by `nohup`, stays ignored. One that comes before the
+  session has been opened, as while it waits for a named pipe's writer, just ends it.
+- SIGQUIT, or a save that's still going a minute after the first signal, is the same as a kill.
 - A kill, a power cut or a failure to write or sync lesson.rec loses the held minute, and what had
   drained but wasn't yet on disk. That's up to 64 KiB, and any writes since the last good sync. The
   lesson then has no end mark, and final.txt may be empty.

@@ -30,7 +30,8 @@ moves the clock, so an edit or a retake happens right after the sound above it.
 | `shown 1` | The editor's answer to `show 1` (see "Connecting an editor") |
 
 Blank lines and those that start with `#` are skipped. There are 48,000 samples a second (`--rate`).
-The end of the input, or Ctrl-C, saves the held minute.
+The end of the input saves the held minute. So does Ctrl-C, SIGTERM or SIGHUP, which first prints
+`saving the lesson`. More of them don't stop the save, but it's given up after a minute.
 
 A `text` line is recorded as ordinary edits. The longest beginning that the old and new texts share is
 kept, and then the longest ending of what remains. What's between becomes one delete and then one
@@ -176,8 +177,8 @@ Saving:
   save the held minute. It does that before it finishes `final.txt` and `cuts.csv`, so a failure in
   finishing them can't cost the minute. That an earlier failure of `cuts.csv` can't is only tested.
 - It checks for a signal before each event. That it notices Ctrl-C and then completes the save, even
-  if the editor hangs, is only tested. A second Ctrl-C, a kill or a failure to write `lesson.rec` can
-  lose the held minute.
+  if the editor hangs or Ctrl-C is pressed again, is only tested. SIGQUIT, a kill, the one-minute
+  limit or a failure to write `lesson.rec` can lose the held minute.
 - By the end, the writer has been given all that wasn't taken back and nothing else, once and in
   order, with each edit at its instant.
 - Replaying those edits gives exactly the lesson's text, and that text is written to `final.txt`.
@@ -202,7 +203,8 @@ a signal can't interrupt.
   Linux's /proc.
 - That a power cut spares what was written over a second earlier, and its rows in `cuts.csv`. The
   disk is a simulated one with quick syncs, and the input comes at any pace.
-- Signals, even with a backlog of input or with messages that nobody reads.
+- Signals, alone and in random series, even with a hung editor, a slow or stalled disk, a backlog of
+  input or messages that nobody reads.
 - Crashes, a stalled or full disk, a failure of each write and sync from a retake on, input that
   breaks off, and two recorders in one folder.
 

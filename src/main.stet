@@ -12,6 +12,7 @@ import ./pcm { Rate }
 import ./playback { Unplayable }
 import ./recording { Files, Recording }
 import ./session { BadLine, Event, Session }
+import ./stopping
 
 // Files are only created and added to. Nothing is overwritten, shortened, renamed or removed.
 claim never uses files except [
@@ -30,11 +31,11 @@ claim before Recording.handle(_, _) inside pass_on { should_stop returned false 
 // line of the log gives up soon after a signal.
 claim never uses Stderr
 
+// Nothing waits for a signal in the way that lets a second Ctrl-C kill the program.
+claim never uses sockets.until_signal
+
 const bad_input = 1
 const file_trouble = 2
-
-// How long saving may take after Ctrl-C.
-const time_to_save = 1m
 
 // Records a coding lesson, and lets you take back a stumble before it reaches the file.
 type Command =
@@ -66,6 +67,14 @@ Record is cli.Cli
 Replay is cli.Cli
 
 fn record(folder: Path, input: Path?, options: Record) -> u8 {
+  session = Session.new(io.reader_or_stdin(input), options.rate)
+  stopping.at_signal(session, (edit events) => {
+    record_events(edit events, folder, options) catch cause { report(file_trouble, "{cause}") }
+  })
+}
+
+// A signal stops the reading, but never a write to a file, so the last minute is still saved.
+fn record_events(edit events: Session, folder: Path, options: Record) -> u8 {
   // However the session ends, the held minute is saved, unless the lesson can't be written.
   claim after feed returned _ { Recording.finish called }
 
@@ -76,18 +85,11 @@ fn record(folder: Path, input: Path?, options: Record) -> u8 {
     trim: pcm.samples_in(options.trim, options.rate),
   }
 
-  var events = Session.new(io.reader_or_stdin(input), options.rate)
-  files = Files.create(folder)
-  var running = Recording.start(files, options.rate, rule, options.editor)
-
-  // A signal stops the reading, but never a write to a file, so the last minute is still saved.
-  (exit_code, received) = sockets.until_signal([:int, :term, :hup], time_to_save, () => {
-    code = tasks.cancel_when(() => feed(edit events, edit running), () => files.keep_synced())
-    tasks.uncanceled(forever, () => Log.line(system.unquoted_line(running.finish())))
-    code
-  })
-
-  if received is some(signal) { Signals.exit_with_signal(signal) }
+  files = tasks.uncanceled(forever, () => Files.create(folder))
+  var running =
+    tasks.uncanceled(forever, () => Recording.start(files, options.rate, rule, options.editor))
+  exit_code = tasks.cancel_when(() => feed(edit events, edit running), () => files.keep_synced())
+  tasks.uncanceled(forever, () => Log.line(system.unquoted_line(running.finish())))
   exit_code
 }
 

@@ -523,7 +523,7 @@ test "a signal ends the session, and the held minute is saved" with scenarios {
     wait(1s)
     process.signal(each(:int, :term, :hup))
     expect process.wait_for_exit(1m) is not none
-    expect process.stderr().lines()[1..] == ["saved 0:03.500 with 1 cut"]
+    expect process.stderr().lines()[1..] == ["saving the lesson", "saved 0:03.500 with 1 cut"]
     for name in ["lesson.rec", "cuts.csv", "final.txt"] {
       expect read_file_bytes("out/{name}") == read_file_bytes("whole/{name}")
     }
@@ -948,6 +948,8 @@ test "a save that hangs is ended a minute after the first signal" with scenarios
     process.signal(:hup)
     expect process.wait_for_exit(29s) is none
     expect process.wait_for_exit(2s) == Int(signal.exit_code())
+    expect process.stderr().lines()
+      == ["saving the lesson", "retake: gave up, since the lesson wasn't saved within a minute"]
   })
 }
 
@@ -1078,7 +1080,8 @@ test "dropped edits are reported if a signal or a malformed edit ends the wait" 
     exit_code = each(1, 143)
     if exit_code == 1 { process.type_text("insert 0 oi\n") } else { process.signal(:term) }
     expect process.wait_for_exit(1s) == exit_code
-    expect process.stderr().lines()[1] == "0:02.000 dropped 1 stale edit"
+    expect process.stderr().lines()[if exit_code == 1 { 1 } else { 2 }]
+      == "0:02.000 dropped 1 stale edit"
     expect run_command("text out/lesson.rec") == CommandResult { stdout: "olá" }
   })
 }

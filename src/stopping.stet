@@ -1,0 +1,88 @@
+// Stops the work at a signal, and gives it time to save, however many more signals come.
+//
+// `sockets.until_signal` won't do, since it lets a second Ctrl-C kill the program. The signals are
+// read on a core of their own, so that a write that hangs can't hold up the message or the limit.
+import cores
+import sockets { SignalQueue }
+import tasks
+import unix { SignalKind }
+
+// If several come, the program ends by the one that's first here.
+const stop_signals: List<SignalKind> = [:term, :int, :hup]
+
+// How long saving may take after the first signal.
+const time_to_save = 1m
+
+const arrival = tasks.Notify.new()
+
+locked port Received = Arrivals { add, strongest }
+
+type Arrivals { signals: List<SignalKind> = [] }
+
+fn Arrivals.add(edit self, signal: SignalKind) {
+  @signals.push_unique(signal)
+  arrival.wake_all()
+}
+
+fn Arrivals.strongest(self) -> SignalKind? {
+  stop_signals.first_where(signal => @signals.has(signal))
+}
+
+// A task can't edit what it captures, so the work is lent its input and a place for its result.
+type Job<T> { input: T, exit_code: u8 = 0 }
+
+// Runs `work`, and returns its exit code. A signal cancels it, and then ends the program once main
+// has returned.
+pub fn at_signal<T>(take input: T, work: concurrent fn(edit T) -> u8) -> u8 {
+  var job = Job { input }
+  with Received = Arrivals {} {
+    sockets.receive_signals(not_ignored(stop_signals), queue => {
+      tasks.cancel_when_with(
+        edit job,
+        () => cores.each(2, core => if core == 1 { watch(queue) }),
+        (edit running) => {
+          running.exit_code = tasks.cancel_when(() => work(edit running.input), wait_for_signal)
+        },
+      )
+
+      // The work may have ended before the other core saw these.
+      while queue.next(wait: 0s) is some(signal) { note(signal) }
+    })
+
+    if Received.strongest() is some(signal) { Signals.exit_with_signal(signal) }
+  }
+
+  job.exit_code
+}
+
+fn wait_for_signal() {
+  _ = arrival.wait_until(() => Received.strongest() is not none)
+}
+
+// Returns when it's canceled, unless the time to save runs out first.
+fn watch(queue: SignalQueue) {
+  first = queue.next() else return
+  tasks.limit_waits(time_to_save, () => {
+    note(first)
+    while queue.next() is some(signal) { note(signal) }
+  })
+
+  if not tasks.is_canceled() {
+    Signals.exit_with_signal(first)
+    Log.line("retake: gave up, since the lesson wasn't saved within a minute")
+    tasks.quit(first.exit_code())
+  }
+}
+
+fn note(signal: SignalKind) {
+  if Received.strongest() is none { Log.line("saving the lesson") }
+  Received.add(signal)
+}
+
+// A queue would catch even a signal that the program was started to ignore, as SIGINT is after a
+// script's `&`. `Signals.catch` leaves those out.
+fn not_ignored(signals: [SignalKind]) -> List<SignalKind> {
+  :held(level, caught) = Signals.catch(signals, mutes: false, ms: 0) else return signals.list()
+  _ = Signals.release(level, failed: false)
+  caught
+}
