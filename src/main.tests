@@ -738,6 +738,41 @@ test "a sync that fails ends the session at once, and is reported" with scenario
   })
 }
 
+// Changes a file in place, as a shell's `>` or `truncate` does.
+fn overwrite(path: Str, contents: [u8]) {
+  scenarios.main_host().edit_disk((edit disk) => disk.files[path] = contents.list())
+}
+
+fn changed_message(path: Str) -> Text { "retake: \"{path}\": something else changed it\n" }
+
+test "if final.txt was written in mid-lesson, that's reported and the minute is saved"
+    with scenarios {
+  with_tool(() => {
+    process = start_command("record aula --rate 1000")
+    process.type_text("insert 0 \"ola\"\nspeech 71s\n")
+    wait(1s)
+    overwrite("aula/final.txt", "ola")
+    process.type_text("insert 0 \"x\"\nspeech 1s\n")
+    process.close_input()
+    expect process.wait_for_exit(1m) == 2 and process.stderr() == changed_message("aula/final.txt")
+    expect read_file("aula/final.txt") == "ola"
+    replayed = run_command("text aula/lesson.rec")
+    expect replayed.exit_code == 1 and replayed.stdout == "xola"
+  })
+}
+
+test "if lesson.rec is cut short, the session ends within a second, with no more input"
+    with scenarios {
+  with_tool(() => {
+    process = start_command("record aula")
+    process.type_text("speech 72s\n")
+    wait(1s)
+    overwrite("aula/lesson.rec", lesson_in("aula")[..1000])
+    expect process.wait_for_exit(1s) == 2 and process.stderr() == changed_message("aula/lesson.rec")
+    expect lesson_in("aula").size == 1000
+  })
+}
+
 const opening: List<Text> = ["samples 0 0 9000", `insert 0 "x"`, "retake", `insert 0 "a"`]
 
 // Returns a session whose lesson has this many samples, at a thousand a second.
