@@ -533,6 +533,10 @@ test "a signal ends the session, and the held minute is saved" with scenarios {
 fn lesson_in(folder: Str) -> List<u8> { read_file_bytes("{folder}/lesson.rec") else [] }
 fn cuts_in(folder: Str) -> List<u8> { read_file_bytes("{folder}/cuts.csv") else [] }
 
+const end_mark_size = 9
+
+fn without_end_mark(whole: [u8]) -> [u8] { whole[..whole.size - end_mark_size] }
+
 test "old material drains during the session, and a retake leaves it alone" with scenarios {
   with_tool(() => {
     process = start_command("record out --rate 1000")
@@ -709,9 +713,7 @@ test "whichever write or sync fails, only one of the lesson's own costs the held
 
     expect exit_code == 2
     if process.stderr().contains("retake: \"out/lesson.rec\": ") { return }
-    whole = lesson_in("whole")
-    end_mark_size = 9
-    expect lesson_in("out") == whole[..whole.size - end_mark_size]
+    expect lesson_in("out") == without_end_mark(lesson_in("whole"))
   })
 }
 
@@ -770,6 +772,79 @@ test "if lesson.rec is cut short, the session ends within a second, with no more
     overwrite("aula/lesson.rec", lesson_in("aula")[..1000])
     expect process.wait_for_exit(1s) == 2 and process.stderr() == changed_message("aula/lesson.rec")
     expect lesson_in("aula").size == 1000
+  })
+}
+
+table LessonFile | path: Str {
+  lesson         | "out/lesson.rec"
+  cuts           | "out/cuts.csv"
+  final_text     | "out/final.txt"
+}
+
+type Growth = Int where -100 <= it <= 100 and it != 0
+
+// Returns what the file then holds. One that's empty can only grow.
+fn resize(path: Str, growth: Growth) -> List<u8> {
+  var contents = read_file_bytes(path) else []
+  if growth > 0 or contents.is_empty() {
+    contents.grow_by(growth.abs(), '?')
+  } else {
+    contents.truncate(max(contents.size + growth, 0))
+  }
+
+  overwrite(path, contents)
+  contents
+}
+
+fn lines_of(bursts: [Burst]) -> Text { bursts.map(burst => burst.lines).join("") }
+
+test "whichever file's length is changed, and whenever, it's named and left alone" (
+  before: Bursts,
+  file: LessonFile,
+  growth: Growth,
+  after: Bursts,
+) with scenarios {
+  with_tool(() => {
+    process = start_command("record out --rate 1000")
+    process.type_text(lines_of(before))
+    wait(250ms)
+    contents = resize(file.path, growth)
+    process.type_text(lines_of(after))
+    if file is not :lesson { process.close_input() }
+    expect process.wait_for_exit(1s) == 2
+    expect process.stderr().ends_with(changed_message(file.path))
+    expect not process.stderr().contains("saved") and read_file_bytes(file.path) == contents
+    if file is :lesson { return }
+
+    // A cut that can't be listed ends the session. All up to there is saved, but for the end mark.
+    first_cut = after.find_where(burst => file is :cuts and burst is :short_cut | :long_cut)
+    reached = after.first_items(first_cut.map(index => index + 1) else after.size)
+    input = lines_of(before) + lines_of(reached)
+    expect run_command("record whole --rate 1000", input: input).exit_code == 0
+    expect lesson_in("out") == without_end_mark(lesson_in("whole"))
+  })
+}
+
+test "a change during any sync of the save is noticed too" with scenarios {
+  with_tool(() => {
+    expect record_into("whole", stumble).exit_code == 0
+    process = start_command("record out --rate 100")
+    process.type_text(stumble)
+    wait(100ms)
+    set_disk_fault(:slow(1s))
+    process.close_input()
+    syncs_done = each(0..4)
+    wait(1s * syncs_done + 500ms)
+    file = each(LessonFile.all)
+    contents = resize(file.path, each(-1, 1))
+    expect process.wait_for_exit(1m) == 2 and not process.stderr().contains("saved")
+    expect process.stderr().ends_with(changed_message(file.path))
+    expect read_file_bytes(file.path) == contents
+
+    // The last sync is that of the end mark, which can't be taken back.
+    if file is not :lesson and syncs_done < 3 {
+      expect lesson_in("out") == without_end_mark(lesson_in("whole"))
+    }
   })
 }
 
