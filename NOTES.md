@@ -25,6 +25,7 @@
 12. Trimming removes only quiet, and never more of it than I asked for.
 13. Trimming never reverses an edit that the same retake would have kept without it.
 14. Pressing Ctrl-C again never costs me the held minute.
+15. `saved` means that each file had just the length that the recorder wrote.
 
 ## Other rules
 - A pause qualifies if the loud samples between its end and the next pause, or the retake if that
@@ -82,9 +83,14 @@
   lesson then has no end mark, and final.txt may be empty.
 - A full disk is such a failure, and so costs the held minute. The recorder doesn't wait for room.
 - lesson.rec and cuts.csv are synced about twice a second, even while no input arrives.
-- Recording waits while standard error is full, and so do those syncs.
+- Recording waits while standard error is full, and so do those syncs and the checks of length.
 - If cuts.csv or final.txt can't be written, the session ends with 2. The held minute is still saved,
   but the lesson gets no end mark.
+- A file that's longer or shorter than what the recorder wrote can't be written, and is left as it
+  is. So a change to lesson.rec costs the held minute.
+- lesson.rec's length is checked about twice a second, though a `show` that's stuck can put off the
+  end by 2 s. A change to cuts.csv is noticed at the next cut or at the end, and one to final.txt at
+  the end. If it comes while the end mark is being synced, it's reported, but the mark stays.
 - `text` and `wav` play an unfinished or damaged lesson up to the fault, report it, and exit with 1,
   or with 2 if a read failed. A lesson that's still being recorded counts as unfinished.
 - Playback may not notice whole records that were removed, repeated or swapped.

@@ -130,6 +130,12 @@ The folder has to be new or empty.
   samples and edits it removed.
 - `final.txt` is the lesson's text when the session ended.
 
+**Don't change these files while recording,** as `text aula/lesson.rec > aula/final.txt` would. Reading
+them is harmless. If one is longer or shorter than what the recorder wrote, it names the file and
+exits with 2, with no `saved` line and no end mark, and repairs nothing. For `lesson.rec`, that ends
+the session within about a second, and the held minute is lost. For the other two, it may not notice
+until the end, and the held minute is still saved. A change of the same length may go unnoticed.
+
 It exits with 1 for a mistake in a session or a lesson, and 2 for a bad option, trouble with a file
 or a `show` that can't be written.
 
@@ -140,7 +146,7 @@ session may have briefly takes about 100 MB more. A retake takes at most about 7
 The proofs follow an event from when its line has been read (`Recording.handle`) until its sound or
 edit is handed to the writer of `lesson.rec` (`lesson.Writer.add`). Reading options and lines,
 printing a `show`, and the bytes in `lesson.rec` are only tested. Most of the rules suppose that no
-write has failed, and none covers a crash or another program that changes the files.
+write has failed and that no other program changes the files, and none covers a crash.
 
 Recording:
 - Each sound, and each edit that isn't stale, is added to the end of the lesson, as it was given. Such
@@ -183,6 +189,8 @@ Saving:
   order, with each edit at its instant.
 - Replaying those edits gives exactly the lesson's text, and that text is written to `final.txt`.
   That the file has that name, and holds nothing else, is only tested.
+- All three files pass a check of their length just before the end mark is written, and again after
+  its sync, before `saved`. That the check notices a wrong length is only tested.
 
 The code that holds, edits and cuts the lesson can't crash on a bad index or an overflow, unless a
 count passes 2^56. That leaves out reading the session and writing the files. The compiler also checks
@@ -205,6 +213,7 @@ a signal can't interrupt.
   disk is a simulated one with quick syncs, and the input comes at any pace.
 - Signals, alone and in random series, even with a hung editor, a slow or stalled disk, a backlog of
   input or messages that nobody reads.
+- Files that something else makes longer or shorter, at random points in a session and during the save.
 - Crashes, a stalled or full disk, a failure of each write and sync from a retake on, input that
   breaks off, and two recorders in one folder.
 

@@ -17,6 +17,7 @@
 import crc
 import io
 import ./document
+import ./own_file { OwnFile }
 import ./pcm { Rate }
 import ./recorder { Piece }
 import ./timeline { Timeline }
@@ -34,14 +35,14 @@ const block_size = 1 << 16
 //
 // `added` exists only in proofs. It's all the pieces that `add` has accepted.
 pub type Writer {
-  file: read io.File,
+  file: read OwnFile,
   block: List<u8> = [],
   sound: List<u8> = [],
   pub readonly added: ProofOnly<Timeline> = proof_only(timeline.empty()),
 }
 
 // Begins a lesson in a file that has just been created.
-pub fn Writer.start(file: io.File, rate: Rate) -> Writer {
+pub fn Writer.start(file: OwnFile, rate: Rate) -> Writer {
   claim if succeeds { result.waiting() == 0 }
 
   var writer = Writer { file }

@@ -6,7 +6,7 @@ with Fs, Disk, FileInfo, FileControl = FakeDisk.new()
 
 fn encode(items: [Item]) -> List<u8> {
   io.remove("lesson")
-  file = io.create_new("lesson", replacing: none)
+  file = OwnFile.create("lesson")
   var writer = Writer.start(file, 8000)
   for item in items {
     match item {
@@ -66,7 +66,7 @@ test "what's written reads back the same" (steps: List<Step>) {
 
 test "sound that spans blocks gives the same file, however it arrives" {
   samples = List.filled_by(block_size + 7, i => i16.wrap(i))
-  file = io.create_new("at once", replacing: none)
+  file = OwnFile.create("at once")
   var writer = Writer.start(file, 8000)
   writer.add(:sound(samples))
   writer.finish()
@@ -84,7 +84,7 @@ test "an edit keeps its place in the sound, wherever a block ends" {
     :change(:delete(4, 5)),
   ]
 
-  file = io.create_new("lesson", replacing: none)
+  file = OwnFile.create("lesson")
   var writer = Writer.start(file, 8000)
   for piece in pieces { writer.add(piece) }
   writer.finish()
@@ -92,7 +92,7 @@ test "an edit keeps its place in the sound, wherever a block ends" {
 }
 
 test "edits reach the file even if no sound comes between them" {
-  file = io.create_new("lesson", replacing: none)
+  file = OwnFile.create("lesson")
   var writer = Writer.start(file, 8000)
   for _ in 0..70 { writer.add(:change(insert(0, "a".repeat(1000)))) }
   expect io.read("lesson").size > 65_536

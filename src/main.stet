@@ -7,6 +7,7 @@ import tasks
 import ./document { BadEdit }
 import ./editor { BadAnswer, Show }
 import ./lesson { BadLesson }
+import ./own_file { OwnFile }
 import ./pauses { Level, PauseRule }
 import ./pcm { Rate }
 import ./playback { Unplayable }
@@ -23,6 +24,9 @@ claim never uses files except [
   io.File.sync,
   io.sync_parent,
 ]
+
+// Every byte that's written is counted, so that a file's length shows whether it has been changed.
+claim never uses io.File.add except [OwnFile.add]
 
 // A signal is looked for before each event, so no backlog of them can use up the time to save.
 claim before Recording.handle(_, _) inside pass_on { should_stop returned false }
@@ -69,7 +73,7 @@ Replay is cli.Cli
 fn record(folder: Path, input: Path?, options: Record) -> u8 {
   session = Session.new(io.reader_or_stdin(input), options.rate)
   stopping.at_signal(session, (edit events) => {
-    record_events(edit events, folder, options) catch cause { report(file_trouble, "{cause}") }
+    record_events(edit events, folder, options) catch cause { report_unwritten(cause) }
   })
 }
 
@@ -96,7 +100,7 @@ fn record_events(edit events: Session, folder: Path, options: Record) -> u8 {
 // A failure to write the lesson, as opposed to one to read the session.
 type Unwritable { cause: io.Error }
 
-// A signal has come, or a sync has failed.
+// A signal has come, a sync has failed, or the lesson's file has been changed.
 type Stopped {}
 
 // A cut was made, but couldn't be added to cuts.csv.
@@ -151,6 +155,11 @@ fn should_stop() -> Bool { not tasks.yield_now() }
 
 fn report(exit_code: u8, message: Str) -> u8 {
   io.report(exit_code, "retake: {system.unquoted_line(message)}")
+}
+
+fn report_unwritten(cause: io.Error) -> u8 {
+  if cause.reason is not :changed { return report(file_trouble, "{cause}") }
+  report(file_trouble, "\"{cause.path}\": something else changed it")
 }
 
 fn run(command: Command) -> u8 {

@@ -1,10 +1,11 @@
 import system { FakeDisk }
 import ./helpers { insert }
+import ./own_file { OwnFile }
 import ./recorder { Piece }
 
 with Fs, Disk, FileInfo, FileControl = FakeDisk.new()
 
-fn start_lesson(file: io.File, pieces: [Piece]) -> lesson.Writer {
+fn start_lesson(file: OwnFile, pieces: [Piece]) -> lesson.Writer {
   var writer = lesson.Writer.start(file, 8000)
   for piece in pieces { writer.add(piece) }
   writer.save()
@@ -13,7 +14,7 @@ fn start_lesson(file: io.File, pieces: [Piece]) -> lesson.Writer {
 
 test "an edit that doesn't fit is reported, and the text before it is written" {
   bad = each(insert(3, "!"), :delete(1, 2))
-  file = io.create_new("lesson", replacing: none)
+  file = OwnFile.create("lesson")
   var writer = start_lesson(file, [:change(insert(0, "oi")), :change(bad), :change(insert(0, "?"))])
   writer.finish()
   var text = List<u8>()
@@ -22,7 +23,7 @@ test "an edit that doesn't fit is reported, and the text before it is written" {
 }
 
 test "a WAV file has the size that it states, even if the lesson grows meanwhile" {
-  file = io.create_new("lesson", replacing: none)
+  file = OwnFile.create("lesson")
   var writer = start_lesson(file, [:sound([1, 2])]), wav = List<u8>()
   expect write_wav(io.open("lesson"), bytes => {
     if wav.is_empty() {
@@ -37,7 +38,7 @@ test "a WAV file has the size that it states, even if the lesson grows meanwhile
 }
 
 test "a failure to write any part of a WAV file is reported" {
-  file = io.create_new("lesson", replacing: none)
+  file = OwnFile.create("lesson")
   var writer = start_lesson(file, [:sound([1]), :change(insert(0, "a")), :sound([2])])
   writer.finish()
   var writes_left = each(0..3)
@@ -50,9 +51,9 @@ test "a failure to write any part of a WAV file is reported" {
 type Fault = torn | garbled | misfit | unreadable
 
 test "whatever the fault, all that comes before it is played" {
-  file = io.create_new("lesson", replacing: none)
+  file = OwnFile.create("lesson")
   var writer = start_lesson(file, [:change(insert(0, "oi")), :sound([1, 2])])
-  fault_at = file.size()
+  fault_at = io.read("lesson").size
   fault = each(Fault.all)
 
   // This record is too long for the reader's first chunk.

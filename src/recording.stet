@@ -8,6 +8,7 @@ import ./difference { Difference }
 import ./document { BadEdit, Edit }
 import ./editor { BadAnswer, Editor, Show }
 import ./lesson
+import ./own_file { OwnFile }
 import ./pauses { PauseRule }
 import ./pcm { Rate }
 import ./recorder { Capacity, Cut, Recorder, Room }
@@ -23,7 +24,7 @@ const sync_interval = 500ms
 const cuts_header = "session_time,lesson_time,lesson_sample,samples_removed,edits_reversed\n"
 
 // A recording borrows these, so that another task can sync them meanwhile.
-pub type Files { lesson: io.File, cuts: io.File, final_text: io.File }
+pub type Files { lesson: OwnFile, cuts: OwnFile, final_text: OwnFile }
 
 // Creates all the files now, so that a problem with one doesn't wait until the lesson is over.
 pub fn Files.create(folder: Path) -> Files {
@@ -32,9 +33,9 @@ pub fn Files.create(folder: Path) -> Files {
 
   lesson_path: Path = "{folder}/lesson.rec"
   files = Files {
-    lesson: io.create_new(lesson_path, replacing: none),
-    cuts: io.create_new("{folder}/cuts.csv", replacing: none),
-    final_text: io.create_new("{folder}/final.txt", replacing: none),
+    lesson: OwnFile.create(lesson_path),
+    cuts: OwnFile.create("{folder}/cuts.csv"),
+    final_text: OwnFile.create("{folder}/final.txt"),
   }
 
   io.sync_parent(lesson_path)
@@ -42,16 +43,40 @@ pub fn Files.create(folder: Path) -> Files {
 }
 
 // Syncs by the clock, since the next write may be a long time coming. Returns once it's canceled,
-// or a sync fails. Every later sync of that file then fails too, so `Recording.finish` reports it.
+// a sync fails or the lesson's file is changed. Those last, so `Recording.finish` reports them.
 pub fn Files.keep_synced(self) {
   while tasks.sleep(sync_interval) is :woke {
-    tasks.uncanceled(forever, () => {
-      @lesson.sync()
-      @cuts.sync()
-    }) catch _ {
+    // Only a change interrupts a sync, so that a slow disk can't put off the news.
+    tasks.uncanceled(
+      forever,
+      () => tasks.cancel_when(() => @sync(), () => @watch_lesson()),
+    ) catch _ {
       return
     }
   }
+}
+
+fn Files.sync(self) {
+  @lesson.sync()
+  @cuts.sync()
+}
+
+// Returns once it's canceled, or finds that the lesson's file has been changed. If it can't tell,
+// it looks again.
+fn Files.watch_lesson(self) {
+  loop {
+    @lesson.check() catch cause {
+      if cause.reason is :changed { return }
+    }
+
+    if tasks.sleep(sync_interval) is not :woke { return }
+  }
+}
+
+fn Files.check(self) {
+  @lesson.check()
+  @cuts.check()
+  @final_text.check()
 }
 
 pub type Recording {
@@ -59,8 +84,7 @@ pub type Recording {
   recorder: Recorder,
   editor: Editor,
   lesson: lesson.Writer,
-  cuts: read io.File,
-  final_text: read io.File,
+  files: read Files,
   cut_count: Size = 0,
   samples_removed: Size = 0,
   cuts_failure: io.Error? = none,
@@ -91,8 +115,7 @@ pub fn Recording.start(files: Files, rate: Rate, rule: PauseRule, has_editor: Bo
     recorder: Recorder.new(Capacity { samples: pcm.samples_in(held_time, rate) }, rule),
     editor: Editor.new(has_editor),
     lesson: lesson.Writer.start(files.lesson, rate),
-    cuts: files.cuts,
-    final_text: files.final_text,
+    files,
   }
 }
 
@@ -263,7 +286,7 @@ fn Recording.retake(edit self) -> Show? {
   @cut_count += 1
   @samples_removed += cut.samples
   row = "{session_time},{@timestamp(cut.instant)},{cut.instant},{cut.samples},{cut.edits}\n"
-  @cuts.add(row) catch cause { @cuts_failure = cause }
+  @files.cuts.add(row) catch cause { @cuts_failure = cause }
   tell("{session_time} {@describe(cut)}")
   if not @editor.is_connected { return none }
   cursor = try cut.cursor
@@ -306,9 +329,14 @@ pub fn Recording.finish(edit self) -> Text {
 
   claim if succeeds {
     any io.File.add(file, bytes) returned _ {
-      file.name == @final_text.name and bytes == document.utf8_of(old @recorder.text.chars())
+      file.name == @files.final_text.name()
+        and bytes == document.utf8_of(old @recorder.text.chars())
     }
   }
+
+  // No end mark and no summary come until every file has had the right length since the last sync.
+  claim before lesson.Writer.finish(_) { is_checked_since_last_sync(old @files) }
+  claim if succeeds { is_checked_since_last_sync(old @files) }
 
   proof recorder.replays_to_text(@recorder)
   summary = "saved {@timestamp(@recorder.now())} with {@cut_count.with_noun("cut", "cuts")}"
@@ -319,12 +347,24 @@ pub fn Recording.finish(edit self) -> Text {
   })
 
   @lesson.save()
-  @final_text.add(@recorder.text.text())
-  @final_text.sync()
+  @files.final_text.add(@recorder.text.text())
+  @files.final_text.sync()
   if @cuts_failure is some(cause) { fail cause }
-  @cuts.sync()
+  @files.cuts.sync()
+  @files.check()
   @lesson.finish()
+  @files.check()  // The end mark's sync may have taken a while.
   summary
+}
+
+spec fn is_checked_since_last_sync(files: Files) -> Bool {
+  after io.File.sync(_) returned _ {
+    is_checked(files.lesson) and is_checked(files.cuts) and is_checked(files.final_text)
+  }
+}
+
+spec fn is_checked(file: OwnFile) -> Bool {
+  any OwnFile.check(checked) returned _ { checked.name() == file.name() }
 }
 
 // Writes a number of samples as minutes and seconds, rounded down to the millisecond.

@@ -268,6 +268,25 @@ def check_stop_with_unread_messages():
     os.close(messages)
 
 
+def check_changed_file(name):
+    """Plays the lesson into one of its own files in mid-lesson, as a shell's > would."""
+    folder = f"changed {name}"
+    command = [PROGRAM, "record", folder]
+    with subprocess.Popen(command, stdin=subprocess.PIPE, stderr=subprocess.PIPE) as process:
+        process.stdin.write(insert(0, "ola") + b"speech 71s\nretake\n")
+        process.stdin.flush()
+        assert b"refused" in process.stderr.readline()
+        player = [PROGRAM, "text", f"{folder}/lesson.rec"]
+        text = subprocess.run(player, capture_output=True).stdout
+        pathlib.Path(folder, name).write_bytes(text)
+        if name != "lesson.rec":
+            process.stdin.close()
+        assert process.wait(timeout=30) == 2
+        messages = process.stderr.read().decode()
+    assert messages == f'retake: "{folder}/{name}": something else changed it\n', messages
+    assert pathlib.Path(folder, name).read_bytes() == b"ola"
+
+
 def check_broken_input():
     ours, theirs = socket.socketpair()
     ours.sendall(insert(0, "olá") + b"speech 5s\n")
@@ -295,5 +314,7 @@ check_ignored_signal(signal.SIGINT)
 check_ignored_signal(signal.SIGHUP)
 check_stop_with_backlog()
 check_stop_with_unread_messages()
+for name in ["lesson.rec", "cuts.csv", "final.txt"]:
+    check_changed_file(name)
 check_broken_input()
 print(f"peak memory: {ten_minutes} KB for ten minutes, and {hour} KB for an hour")
