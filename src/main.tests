@@ -373,6 +373,38 @@ test "a trim stops at quiet that has drained, and then its pause is no longer he
   })
 }
 
+test "a trim doesn't cost the next retake" with scenarios {
+  with_tool(() => {
+    input = "speech 1s\nsilence 1s\nspeech 59500ms\nretake\nspeech 1s\nretake\n"
+    expect run_command("record aula --trim 300ms", input: input) == CommandResult {
+      stderr: "1:01.500 took back 0:59.700 and 0 edits, to 0:01.800\n"
+        + "1:02.500 took back 0:01.000 and 0 edits, to 0:01.800\n"
+        + "saved 0:01.800 with 2 cuts\n",
+    }
+  })
+}
+
+test "once some of the opening quiet has drained, a trim leaves a whole pause of it"
+    with scenarios {
+  with_tool(() => {
+    input = "silence 800ms\nspeech 59500ms\nretake\nspeech 59700ms\ninsert 0 \"x\"\nretake\n"
+    expect run_command("record aula --trim 1s", input: input) == CommandResult {
+      stderr: "1:00.300 took back 0:59.700 and 0 edits, to 0:00.600\n"
+        + "2:00.000 took back 0:59.700 and 1 edit, to 0:00.600\n"
+        + "saved 0:00.600 with 2 cuts\n",
+    }
+  })
+}
+
+test "with a full minute held and nothing drained, a trim still reaches the start" with scenarios {
+  with_tool(() => {
+    input = "silence 800ms\nspeech 59200ms\nretake\n"
+    expect run_command("record aula --trim 1s", input: input) == CommandResult {
+      stderr: "1:00.000 took back 1:00.000 and 0 edits, to 0:00.000\nsaved 0:00.000 with 1 cut\n",
+    }
+  })
+}
+
 test "--trim is rounded up to whole samples" with scenarios {
   with_tool(() => {
     (option, row) = each(
