@@ -23,13 +23,19 @@ pub spec fn PauseRule.is_loud(self, sample: i16) -> Bool {
   sample < -@quiet_level or sample > @quiet_level
 }
 
-// Whether a pause that's still held ends at this instant, with a loud sample. Its last `length`
-// samples have to be held, or all of it if it's a shorter one at the lesson's start.
-pub spec fn PauseRule.ends_at(self, sound: Ring<i16>, instant: Int) -> Bool {
+// Whether a pause that's still held leads up to this instant. Its last `length` samples have to be
+// held, or all of it if it's a shorter one at the lesson's start.
+pub spec fn PauseRule.has_pause_before(self, sound: Ring<i16>, instant: Int) -> Bool {
   quiet_from = if instant < @length { 0 } else { instant - @length }
-  sound.start <= quiet_from <= instant < sound.end
-    and not (-@quiet_level <= sound.at(instant) <= @quiet_level)
+  sound.start <= quiet_from <= instant <= sound.end
     and every earlier in quiet_from..instant { -@quiet_level <= sound.at(earlier) <= @quiet_level }
+}
+
+// Whether a pause that's still held ends at this instant, with a loud sample.
+pub spec fn PauseRule.ends_at(self, sound: Ring<i16>, instant: Int) -> Bool {
+  @has_pause_before(sound, instant)
+    and instant < sound.end
+    and not (-@quiet_level <= sound.at(instant) <= @quiet_level)
 }
 
 // Whether a pause that's still held ends at this instant, and enough speech follows it. The next

@@ -258,6 +258,9 @@ pub fn Recorder.retake(edit self) -> Cut? {
     }
   }
 
+  // It leaves a whole pause, or the lesson's start, for the next try to be taken back to.
+  claim if result is some(_) { @rule.has_pause_before(@sound, @now()) }
+
   // It never removes just a click.
   claim if result is some(cut) {
     @rule.loud_count(old @sound, cut.instant, old @now()) >= @rule.min_speech
