@@ -1,11 +1,7 @@
 # Notes
 
 ## Open questions
-- Where should a trimmed cut fall if `--trim` reaches sound that has drained? The ticket's three
-  limits allow that, but rules 4 and 8 don't, so the cut stops at the oldest held sample. When a
-  trim leaves less than `--pause` of its pause held, the next try can't be taken back to that pause.
-  Stopping `--pause` after the oldest held sample would allow it, but would trim less than the
-  ticket asks.
+None.
 
 ## Rules that must always hold
 1. A retake cuts my voice and my typing at the same instant.
@@ -26,6 +22,7 @@
 13. Trimming never reverses an edit that the same retake would have kept without it.
 14. Pressing Ctrl-C again never costs me the held minute.
 15. `saved` means that each file had just the length that the recorder wrote.
+16. After any cut, a whole pause or the lesson's start is still held for my next try.
 
 ## Other rules
 - A pause qualifies if the loud samples between its end and the next pause, or the retake if that
@@ -39,7 +36,7 @@
     drained. If there's none, this is the lesson's start.
   - The instant of my last edit at or before the pause's end, even an empty insert or delete. An edit
     that was stale or taken back doesn't count, and nor does a `text` line that changed nothing.
-  - The oldest sample that's still held.
+  - `--pause` after the oldest sample that's still held, once any sound has drained.
 - Every retake trims afresh, even at a pause that was trimmed before. The message and cuts.csv give
   the place where the cut fell, and count the trimmed quiet in what was taken back.
 - An edit at exactly the cut's instant stays, and isn't counted in the message or in cuts.csv. So
@@ -48,7 +45,7 @@
   none. It ends at that sample, and has to qualify like any other. After a cut to it, the next try
   has the lesson's first loud sample, and so can be taken back too.
 - A pause is still held while its last 300 ms (`--pause`) are, so a retake reaches back at most
-  59.7 s before it trims. A shorter one at the lesson's start is held only while no sound has drained,
+  59.7 s, even with a trim. A shorter one at the lesson's start is held only while no sound has drained,
   which is up to a whole minute. After a cut, a retake reaches less far until the minute has filled
   again.
 - Each further retake goes back one more qualifying pause. Its cut then swallows the one before, and

@@ -60,12 +60,11 @@ The pause is chosen as before, and the cut falls at the latest of these:
 - `--pause` after the last loud sample before that pause, even a click, so that a whole pause is left
   before the next try. If there's no such sample, this is the lesson's start.
 - The instant of the last edit at or before the pause's end. That edit stays.
-- The oldest sample that's still held, since what has drained is never taken back.
+- Once any sound has drained, `--pause` after the oldest sample that's still held, so that the next
+  try can be taken back too.
 
 Every retake trims afresh, even at a pause that was trimmed before. The message and `cuts.csv` give the
-place where the cut fell, and count the trimmed quiet in what was taken back. If a trim reaches to
-within `--pause` of sound that has drained, that pause is no longer held, and the next try can't be
-taken back to it.
+place where the cut fell, and count the trimmed quiet in what was taken back.
 
 ## Connecting an editor
 Run `record FOLDER --editor`, write the session to its standard input, and read its standard output.
@@ -166,6 +165,7 @@ Retakes:
   pause's end.
 - Trimming removes only quiet, and no more than `--trim`. It reverses no edit that a cut at the
   pause's end would have kept.
+- After any cut, a whole pause or the lesson's start is still held, and leads right up to the cut.
 - A retake removes all the sound and edits after the cut, and leaves what came before. The text is
   then exactly what it was when the first removed sample arrived.
 - It never takes back a sample or an edit that has drained.

@@ -355,20 +355,20 @@ test "a trim leaves a whole pause after speech that has drained" with scenarios 
   with_tool(() => {
     input = "speech 1s\nsilence 1s\nspeech 59.1s\nretake"
     expect run_command("record out --rate 100 --trim 2s", input: input).exit_code == 0
-    expect read_file("out/cuts.csv") == "{cuts_header}1:01.100,0:01.300,130,5980,0\n"
+    expect read_file("out/cuts.csv") == "{cuts_header}1:01.100,0:01.400,140,5970,0\n"
   })
 }
 
-test "a trim stops at quiet that has drained, and then its pause is no longer held" with scenarios {
+test "a trim leaves a whole pause after quiet that has drained" with scenarios {
   with_tool(() => {
     input = "speech 1s\nsilence 4s\nspeech 59s\nretake\nspeech 1s\nretake"
     expect run_command("record out --rate 100 --trim 2s", input: input) == CommandResult {
-      stderr: "1:04.000 took back 1:00.000 and 0 edits, to 0:04.000\n"
-        + "1:05.000 retake refused: there's no earlier pause left to go back to\n"
-        + "saved 0:05.000 with 1 cut\n",
+      stderr: "1:04.000 took back 0:59.700 and 0 edits, to 0:04.300\n"
+        + "1:05.000 took back 0:01.000 and 0 edits, to 0:04.300\n"
+        + "saved 0:04.300 with 2 cuts\n",
     }
 
-    expect record_into("clean", "speech 1s\nsilence 3s\nspeech 1s").exit_code == 0
+    expect record_into("clean", "speech 1s\nsilence 3.3s").exit_code == 0
     expect lesson_in("out") == lesson_in("clean")
   })
 }

@@ -95,15 +95,14 @@ pub fn PauseRule.latest_end(self, sound: Ring<i16>) -> Size? {
   none
 }
 
-// Returns the earliest instant at which the sound lets this pause be cut. The pause may have begun
-// before the held sound, so `drained_loud` is the last loud sample that's no longer held.
-pub fn PauseRule.earliest_cut(self, sound: Ring<i16>, end: Size, drained_loud: Size?) -> Size {
+// Returns the earliest instant at which the sound lets this pause be cut. What's left of the pause
+// has to be held, or the next try couldn't be taken back to it.
+pub fn PauseRule.earliest_cut(self, sound: Ring<i16>, end: Size) -> Size {
   proved require @ends_at(sound, end)
 
-  wanted = max(end - @trim, sound.start)
-  held_loud = @last_loud(sound, max(@pause_start(wanted), sound.start), @pause_start(end))
-  loud = (held_loud else drained_loud) else return wanted
-  max(wanted, loud + 1 + @length)
+  wanted = max(end - @trim, if sound.start == 0 { 0 } else { sound.start + @length })
+  loud = @last_loud(sound, @pause_start(wanted), @pause_start(end)) else return wanted
+  loud + 1 + @length
 }
 
 // Returns the end of the last pause before this loud sample, whether or not it qualifies.
@@ -160,7 +159,7 @@ fn PauseRule.first_loud(self, sound: Ring<i16>, from: Size, to: Size) -> Size? {
   none
 }
 
-pub fn PauseRule.last_loud(self, sound: Ring<i16>, from: Size, to: Size) -> Size? {
+fn PauseRule.last_loud(self, sound: Ring<i16>, from: Size, to: Size) -> Size? {
   require sound.start <= from <= to <= sound.end
   claim if result is some(found) { from <= found < to and not @is_quiet(sound.at(found)) }
   claim every instant in from..to {

@@ -26,9 +26,6 @@ pub data Capacity {
 // reversing the earliest of its edits left off, or none if it has no edits.
 pub data Cut { instant: Size, samples: Size, edits: Size, cursor: Size? = none }
 
-// `drained_loud` is the last loud sample that has been written, which a trim has to stay clear of.
-// Finding it means reading the quiet that drains, so it's only kept if the rule trims.
-//
 // The last three fields exist only in proofs. `heard` is every sample that hasn't been taken back,
 // held or not, and `texts` has the text as it was when each of them arrived. `written` is all that
 // has been handed to `write`.
@@ -37,7 +34,6 @@ pub type Recorder {
   sound: Ring<i16>,
   keystrokes: Keystrokes,
   pub readonly text: Document,
-  drained_loud: Size? = none,
   heard: ProofOnly<List<i16>> = proof_only([]),
   texts: ProofOnly<List<List<Char>>> = proof_only([]),
   pub readonly written: ProofOnly<Timeline> = proof_only(timeline.empty()),
@@ -50,14 +46,6 @@ pub type Recorder {
   // The held samples are the newest that it heard.
   claim @heard.size == @sound.end
   claim every instant in @sound.start..@sound.end { @sound.at(instant) == @heard[instant] }
-
-  // `drained_loud` is a loud sample that has drained. If the rule trims, no later one has.
-  claim if @drained_loud is some(loud) { loud < @sound.start and @rule.is_loud(@heard[loud]) }
-  claim every instant in 0..@sound.start {
-    if @rule.trim > 0 and @rule.is_loud(@heard[instant]) {
-      @drained_loud is some(loud) and instant <= loud
-    }
-  }
 
   // Replaying the edits that weren't taken back gives exactly the text.
   claim @text.chars() == replayed(@keystrokes.history)
@@ -129,10 +117,11 @@ pub spec fn Recorder.has_latest_pause_at(self, end: Int) -> Bool {
 }
 
 // Whether the pause that ends at `end` may be cut at this instant. The cut is in the held sound, at
-// most `trim` early, a whole pause after every loud sample before `end`, and at or after every edit
-// made by then.
+// most `trim` early, a whole pause after all that has drained and after every loud sample before
+// `end`, and at or after every edit made by then.
 pub spec fn Recorder.allows_cut(self, end: Int, instant: Int) -> Bool {
   max(@sound.start, end - @rule.trim) <= instant <= end <= @now()
+    and (@sound.start == 0 or @sound.start + @rule.length <= instant)
     and (every earlier in 0..end {
       if @rule.is_loud(@heard[earlier]) { earlier + 1 + @rule.length <= instant }
     })
@@ -259,7 +248,7 @@ pub fn Recorder.retake(edit self) -> Cut? {
   }
 
   // It leaves a whole pause, or the lesson's start, for the next try to be taken back to.
-  claim if result is some(_) { @rule.has_pause_before(@sound, @now()) }
+  claim if result is not none { @rule.has_pause_before(@sound, @now()) }
 
   // It never removes just a click.
   claim if result is some(cut) {
@@ -329,7 +318,7 @@ fn Recorder.trimmed(self, end: Size) -> Size {
   proved require @has_pause_at(end)
   claim @trims_to(end, result)
 
-  earliest = @rule.earliest_cut(@sound, end, @drained_loud)
+  earliest = @rule.earliest_cut(@sound, end)
   for number in reverse @keystrokes.start()..@keystrokes.end() {
     instant = @keystrokes.instant(number)
     if instant <= end { return max(earliest, instant) }
@@ -420,12 +409,7 @@ fn Recorder.drain_sound<E>(edit self, until: Int, write: fn(Piece) fails E) {
   while @sound.start < until {
     run = @sound.run(@sound.start, until)
     hand_over(:sound(run), write, edit @written)
-    run_end = @sound.start + run.size
-    if @rule.trim > 0 {
-      @drained_loud = @rule.last_loud(@sound, @sound.start, run_end) else @drained_loud
-    }
-
-    @sound.drop_before(run_end)
+    @sound.drop_before(@sound.start + run.size)
   }
 }
 

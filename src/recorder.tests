@@ -132,8 +132,8 @@ test "a trim stops at the last edit in the pause, even one at its very end" {
   expect rig.recorder.text.text() == "ab"
 }
 
-test "a trim leaves a whole pause after a loud sample that has drained, and takes nothing written" {
-  (window, instant) = each((7, 3), (6, 3), (5, 3), (4, 3), (3, 4))
+test "a trim leaves a whole pause after all that has drained" {
+  (window, instant) = each((7, 3), (6, 3), (5, 4), (4, 5), (3, 6))
   var rig = Rig.new(window, trim: 9)
   rig.hear([50, 0, 0, 0, 0, 0, 60])
   expect rig.recorder.retake() == Cut { instant, samples: 7 - instant, edits: 0 }
@@ -141,13 +141,13 @@ test "a trim leaves a whole pause after a loud sample that has drained, and take
   expect rig.written == [Item.sample(50)].list() + List.filled(instant - 1, Item.sample(0))
 }
 
-test "a trim stops at an edit that has drained early" {
+test "a trim leaves a whole pause after sound that an edit has drained early" {
   var rig = Rig.new(10, trim: 9)
   rig.hear([0])
   rig.change_text(insert(0, "a"))
   rig.hear([0, 0, 0, 50])
   for _ in 0..3 { rig.change_text(insert(0, "b")) }
-  expect rig.recorder.retake() == Cut { instant: 1, samples: 4, edits: 3, cursor: 0 }
+  expect rig.recorder.retake() == Cut { instant: 3, samples: 2, edits: 3, cursor: 0 }
   expect rig.recorder.text.text() == "a"
 }
 
@@ -198,12 +198,16 @@ fn Model.add(edit self, item: Item, window: Int) {
 }
 
 // Moves a cut back from this item, by one sample at a time. It crosses no edit and nothing that's
-// written, and comes no nearer than a pause to a loud sample.
+// written, and comes no nearer than a pause to a loud sample or to one that's written.
 fn Model.trimmed(self, pause_end: Int, trim: Int) -> Int {
   var cut = pause_end
   while pause_end - cut < trim and cut > @written and @lesson[cut - 1] is :sample(_) {
     before = @lesson[..cut].filter(item => item is :sample(_))
     if before.last_items(3).any(item => item is :sample(sample) and sample > 9) { break }
+    if count_samples(@lesson[..@written]) > 0 and count_samples(@lesson[@written..cut]) <= 2 {
+      break
+    }
+
     cut -= 1
   }
 

@@ -179,11 +179,11 @@ def check_most_clicks():
 
 
 def check_longest_trim():
-    """A retake looks past the most edits, and trims nearly a minute, up to speech that has drained."""
+    """A retake looks past the most edits, and trims nearly a minute, up to what has drained."""
     keystrokes = (insert(0, "ç") + b"delete 0 1\n") * 32_768
     session = [b"speech 1s\nsilence 59.2s\nspeech 1s\n", keystrokes, b"retake\n"]
     code, messages, _ = record("trimmed", session, "--rate", "384000", "--trim", "59.999999s")
-    assert code == 0 and "took back 0:59.900 and 65,536 edits, to 0:01.300" in messages, messages
+    assert code == 0 and "took back 0:59.700 and 65,536 edits, to 0:01.500" in messages, messages
     check_text("trimmed", "")
 
 

@@ -104,9 +104,9 @@ class Model:
         edits = [made for made, _, _ in self.earlier_texts if made <= end]
         limits = {
             "trim": end - self.trim,
-            "loud" if start > self.drained else "drained loud": start + self.pause if start else 0,
+            "loud": start + self.pause if start else 0,
             "edit": max(edits, default=0),
-            "held": self.drained,
+            "held": self.drained + self.pause if self.drained else 0,
         }
         cut = max(limits.values())
         deciding = [name for name, limit in limits.items() if limit == cut]
@@ -213,5 +213,5 @@ for seed in range(300, 600):
     trim_ms = [1, 1500, 10_000, 30_000, 59_999][seed % 5]
     model = check_session(seed, has_editor=seed % 2 == 0, trim_ms=trim_ms, rates=(1, 2, 3, 7, 10))
     deciding_limits += model.deciding_limits
-for limit in ["trim", "loud", "drained loud", "edit", "held"]:
+for limit in ["trim", "loud", "edit", "held"]:
     assert deciding_limits[limit] >= 5, f"the limit '{limit}' hardly ever decides a cut"
