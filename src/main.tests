@@ -1297,6 +1297,18 @@ test "the 5 s start again at each show, and a late answer still counts" with sce
   })
 }
 
+test "half a line from an editor isn't an edit, and all that came before is saved" with scenarios {
+  with_tool(() => {
+    input = "insert 0 \"hello, world!\"\nspeech 1s\ndelete 0 1"
+    expect run_command("record aula --editor", input: input) == CommandResult {
+      exit_code: 1,
+      stderr: "retake: line 3: the line was cut short\nsaved 0:01.000 with 0 cuts\n",
+    }
+
+    expect run_command("text aula/lesson.rec") == CommandResult { stdout: "hello, world!" }
+  })
+}
+
 const editor_demo: [u8] = embed "../demo/editor.txt"
 
 test "the exchange with an editor runs as README.md shows it" with scenarios {
