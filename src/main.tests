@@ -1309,6 +1309,53 @@ test "half a line from an editor isn't an edit, and all that came before is save
   })
 }
 
+// Every kind of line, of which many would still make sense if they were cut short.
+const editor_lines: List<Text> = [
+  "\u{feff}text \"olá, mundo cruel\"\r\n",
+  "speech 20ms\n",
+  " # no edit\n",
+  "delete 0 12\r\n",
+  "\t \r\n",
+  "retake \n",
+  "delete 1 10\n",
+  "shown 1\n",
+  "silence 1s500ms\n",
+  "insert 0 \"a\"\n",
+  "pcm 00\n",
+  "samples 12 -340\n",
+]
+
+test "wherever an editor's line breaks off, none of it counts" with scenarios {
+  with_tool(() => {
+    index = each(0..editor_lines.size)
+    whole_lines = editor_lines[..index].join("")
+    whole = record_with_editor("whole", whole_lines)
+    expect whole.exit_code == 0
+
+    line = editor_lines[index].bytes
+    for size in 1..line.size {
+      part = line[..size]
+      folder = "broken{size}"
+      result =
+        run_command("record {folder} --rate 100 --editor", input: concat([whole_lines, part]))
+      expect files_in(folder) == files_in("whole") and result.stdout == whole.stdout
+
+      written = (part.strip_prefix("\u{feff}") else part).trim()
+      is_skipped = written.is_empty() or written.starts_with("#")
+      message = if is_skipped { "" } else { "retake: line {index + 1}: the line was cut short\n" }
+      expect result.exit_code == Int(not is_skipped)
+      expect result.stderr == whole.stderr.replace("saved", "{message}saved")
+    }
+  })
+}
+
+test "the samples after pcm need no line end" with scenarios {
+  with_tool(() => {
+    expect record_with_editor("out", "pcm 2\nabcd")
+      == CommandResult { stderr: "saved 0:00.020 with 0 cuts\n" }
+  })
+}
+
 const editor_demo: [u8] = embed "../demo/editor.txt"
 
 test "the exchange with an editor runs as README.md shows it" with scenarios {
