@@ -57,6 +57,8 @@ None.
   is a `text` line that changes nothing or is too long. Without `--editor`, any `shown` is a bad line.
 - A stale edit is a bad line after more than 5 s of sound since the latest `show`, and then isn't
   counted among the dropped. A late answer is still accepted, if no such edit came before it.
+- With `--editor`, a last line with no LF isn't counted among the dropped, even if it would have been
+  stale. A CR alone doesn't end a line.
 - Dropped edits are reported once for each wait, however many `show` lines it had.
 - A `text` line becomes at most a delete and then an insert, at one instant. No retake or signal
   comes between the two.

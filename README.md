@@ -72,6 +72,9 @@ Both are UTF-8. The lesson's text starts empty, so send a `text` line if the edi
 each change in order, as `insert`, `delete` or `text`. Sound and retakes share that input, so write
 whole lines, and never between `pcm` and the end of its samples.
 
+End each line with LF. A last line without one was cut short, so it's a bad line whatever its event,
+and none of it is applied. A blank line, a comment and the samples after `pcm` need none.
+
 Each retake that reverses at least one edit prints this at once. Nothing else is printed there.
 
     show N CURSOR "text"
@@ -120,7 +123,7 @@ While the editor isn't reading, recording may wait, but the syncs go on and a si
 lesson. So keep reading while you write, or each side may wait for the other. If standard error is a
 pipe, read that too, since the syncs do wait while it's full.
 
-Without `--editor`, standard output stays empty and no edit is stale.
+Without `--editor`, standard output stays empty, no edit is stale, and the last line needs no LF.
 
 ## What it writes
 The folder has to be new or empty.
@@ -205,7 +208,8 @@ a signal can't interrupt.
   sessions go through the built program, and all that it writes and plays is compared with a model.
 - The 5 s limit and the reports of dropped edits, which are in that model too.
 - Editors on real pipes that lag, hang or die, even in the middle of a `show`. That the syncs go on
-  while one hangs is tested on the simulated disk.
+  while one hangs is tested on the simulated disk, and so is input that breaks off at any byte of a
+  line.
 - That the whole process's memory is fixed. Its peak is compared between short and long runs: of an
   ordinary lesson, of up to 200,000 retakes or shows, and of single lines of sound. This needs
   Linux's /proc.

@@ -71,7 +71,7 @@ Record is cli.Cli
 Replay is cli.Cli
 
 fn record(folder: Path, input: Path?, options: Record) -> u8 {
-  session = Session.new(io.reader_or_stdin(input), options.rate)
+  session = Session.new(io.reader_or_stdin(input), options.rate, needs_line_ends: options.editor)
   stopping.at_signal(session, (edit events) => {
     record_events(edit events, folder, options) catch cause { report_unwritten(cause) }
   })

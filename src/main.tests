@@ -311,7 +311,7 @@ test "a trim stops at the last edit in the pause, which stays" with scenarios {
       insert 4 "1"
       """
 
-    expect run_command("record aula --trim 1s --editor", input: input) == CommandResult {
+    expect run_command("record aula --trim 1s --editor", input: "{input}\n") == CommandResult {
       stdout: "show 1 4 \"x = \"\n",
       stderr: "0:04.000 took back 0:01.500 and 1 edit, to 0:02.500\nsaved 0:03.500 with 1 cut\n",
     }
@@ -936,14 +936,15 @@ test "the editor is told at once, without waiting for more input" with scenarios
 
 test "a retake that's refused, or reverses no edit, tells the editor nothing" with scenarios {
   with_tool(() => {
-    result = record_with_editor("out", "retake\ninsert 0 \"a\"\nspeech 1s\nretake\ninsert 1 \"b\"")
+    result =
+      record_with_editor("out", "retake\ninsert 0 \"a\"\nspeech 1s\nretake\ninsert 1 \"b\"\n")
     expect result.exit_code == 0 and result.stdout == "" and read_file("out/final.txt") == "ab"
   })
 }
 
 test "the editor is told even if the edits reversed had changed nothing" with scenarios {
   with_tool(() => {
-    expect record_with_editor("out", "speech 1s\ndelete 0 0\nretake").stdout == "show 1 0 \"\"\n"
+    expect record_with_editor("out", "speech 1s\ndelete 0 0\nretake\n").stdout == "show 1 0 \"\"\n"
   })
 }
 
@@ -1123,7 +1124,7 @@ test "keys pressed before the editor catches up are dropped, and reported" with 
       insert 7 "print"
       """
 
-    expect run_command("record aula --editor", input: input) == CommandResult {
+    expect run_command("record aula --editor", input: "{input}\n") == CommandResult {
       stdout: "show 1 7 \"# aula\\n\"\n",
       stderr: "0:03.500 took back 0:01.500 and 1 edit, to 0:02.000\n"
         + "0:03.600 dropped 2 stale edits\n"
@@ -1175,7 +1176,7 @@ test "a retake counts the edits that a whole text made" with scenarios {
       retake
       """
 
-    result = run_command("record aula --editor", input: input)
+    result = run_command("record aula --editor", input: "{input}\n")
     expect result.exit_code == 0 and result.stderr.lines()[3..] == ["saved 0:00.000 with 3 cuts"]
     expect result.stdout == "show 1 8 \"print(aa)\"\nshow 2 3 \"print(aa)\"\n"
     expect read_file("aula/cuts.csv")
@@ -1202,7 +1203,7 @@ test "a stale line is one edit, which counts in no cut, and each wait has one re
       delete 0 1
       """
 
-    expect record_with_editor("out", slip + input).stderr.lines()[1..] == [
+    expect record_with_editor("out", "{slip}{input}\n").stderr.lines()[1..] == [
       "0:02.000 took back 0:01.000 and 0 edits, to 0:00.000",
       "0:02.000 dropped 3 stale edits",
       "0:03.000 took back 0:01.000 and 1 edit, to 0:00.000",
@@ -1242,7 +1243,7 @@ test "a wrong answer ends the session, and the lesson is saved complete" with sc
     good = "{two_shows}\nspeech 1s\n"
     expect record_into("good", good).exit_code == 0
     answers = each("shown 0", "shown 3", "shown 1\nshown 1", "shown 2\nshown 1", "shown 2\nshown 2")
-    result = record_with_editor("out", good + answers)
+    result = record_with_editor("out", "{good}{answers}\n")
     expect result.exit_code == 1 and result.stderr.contains("line {10 + answers.lines().size}: ")
     expect files_in("out") == files_in("good")
   })
@@ -1262,7 +1263,7 @@ test "a stale edit is a bad line after more than 5 s of sound, kept or not" with
       {each(`insert 2 "c"`, "delete 0 0", `text ""`)}
       """
 
-    result = run_command("record aula --editor", input: input)
+    result = run_command("record aula --editor", input: "{input}\n")
     expect result.exit_code == 1 and result.stdout == "show 1 0 \"\"\n"
     expect result.stderr.lines()[2..] == [
       "0:06.000 dropped 1 stale edit",
@@ -1292,7 +1293,8 @@ test "the 5 s start again at each show, and a late answer still counts" with sce
       insert 0 "d"
       """
 
-    expect record_with_editor("out", input).stderr.lines()[2] == "1:12.000 dropped 1 stale edit"
+    expect record_with_editor("out", "{input}\n").stderr.lines()[2]
+      == "1:12.000 dropped 1 stale edit"
     expect read_file("out/final.txt") == "d"
   })
 }

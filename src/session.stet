@@ -9,6 +9,8 @@ import ./pcm { Rate }
 // This has room for an insert of the longest text, even with each character as two \u escapes.
 const max_line_bytes = 16 * document.max_chars
 
+const byte_order_mark = "\u{feff}"
+
 const simulated_block = 4096
 const voice_pitch = 200
 const voice_level = 8000
@@ -27,18 +29,29 @@ pub table BadLine | message: Str {
   bad_retake      | "expected nothing after retake"
   bad_shown       | "expected the number of a show, as in: shown 1"
   too_long        | "the line is longer than 16 MiB"
+  cut_short       | "the line was cut short"
 }
 
 // `line` is the number of the line that's being handled. The raw bytes after `pcm` aren't lines.
-pub type Session { input: io.Reader, rate: Rate, pub readonly line: Size = 0 }
+pub type Session {
+  input: io.Reader,
+  rate: Rate,
+  needs_line_ends: Bool,
+  pub readonly line: Size = 0,
+}
 
-pub fn Session.new(take input: io.Reader, rate: Rate) -> Session { Session { input, rate } }
+// A file that's written by hand often has no LF after its last line. From a program, that means
+// that the rest of the line was lost.
+pub fn Session.new(take input: io.Reader, rate: Rate, needs_line_ends: Bool = false) -> Session {
+  Session { input, rate, needs_line_ends }
+}
 
 // Visits each event as soon as it has arrived. A long sound comes as several events.
 pub fn Session.each_event<E>(edit self, visit: fn(Event) fails E) {
-  while @next_line() is some(line) {
+  while @next_line() is some((line, is_ended)) {
     text = line.trim()
     if text.is_empty() or text.starts_with("#") { continue }
+    if @needs_line_ends and not is_ended { fail BadLine.cut_short }
     (word, rest) = split_word(text)
     match word {
       "samples" => visit(:sound(parse_samples(rest)))
@@ -55,11 +68,18 @@ pub fn Session.each_event<E>(edit self, visit: fn(Event) fails E) {
   }
 }
 
-fn Session.next_line(edit self) -> List<u8>? {
+// Returns the line, and whether an LF ended it.
+fn Session.next_line(edit self) -> (List<u8>, Bool)? {
   @line += 1
-  @input.read_line(max_line_bytes) catch io.Error { reason: :too_large, .. } {
+  start = @input.position()
+  found = @input.read_until('\n', max_line_bytes) catch io.Error { reason: :too_large, .. } {
     fail BadLine.too_long
   }
+
+  var line = try found
+  is_ended = @input.position() - start > line.size
+  if @line == 1 and line.starts_with(byte_order_mark) { line.remove_range(0, byte_order_mark.size) }
+  (line, is_ended)
 }
 
 fn Session.each_raw_block<E>(edit self, count: Size, visit: fn(Event) fails E) {

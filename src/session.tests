@@ -36,6 +36,11 @@ test "each kind of line" {
   expect parse("# a comment\r\n\r\n  retake \r\n") == [Item.retake]
 }
 
+test "a byte order mark is skipped, but only at the start" {
+  expect parse("\u{feff}retake") == [Item.retake]
+  expect parse("retake\n\u{feff}retake") fails :unknown_event
+}
+
 test "raw samples may look like line endings" {
   expect parse("pcm 2\n\n\r\r\nretake") == sound([0x0d0a, 0x0a0d]) + [Item.retake]
 }
