@@ -509,6 +509,19 @@ test "replaying gives the final text, or the text at a time" with scenarios {
   })
 }
 
+test "--at takes minutes and seconds" with scenarios {
+  with_tool(() => {
+    input = "insert 0 \"a\"\nspeech 61500ms\ninsert 1 \"b\"\nspeech 1ms\ninsert 2 \"c\""
+    expect run_command("record aula", input: input)
+      == CommandResult { stderr: "saved 1:01.501 with 0 cuts\n" }
+    expect run_command("text aula/lesson.rec --at 1:01.500") == CommandResult { stdout: "ab" }
+
+    result = run_command("text aula/lesson.rec --at 0:60.000")
+    expect result.exit_code == 2 and result.stdout == "" and result.stderr.contains("--at")
+    expect run_command("text --help").stdout.contains("1:01.500")
+  })
+}
+
 test "the sound comes out as a WAV file" with scenarios {
   with_tool(() => {
     expect record_into("out", "samples 1 2\ninsert 0 \"a\"\nsamples 3").exit_code == 0
