@@ -522,6 +522,29 @@ test "--at takes minutes and seconds" with scenarios {
   })
 }
 
+type UnderTwelveMinutes = Int where 0 <= it < 720_000
+
+test "a time that's printed brings --at to that very millisecond" (ms: UnderTwelveMinutes)
+    with scenarios {
+  with_tool(() => {
+    input = """
+      silence {ms}ms
+      insert 0 "a"
+      speech 20ms
+      retake
+      silence 1ms
+      insert 1 "b"
+      """
+
+    result = run_command("record out --rate 1000", input: input)
+    told = result.stderr.lines()[0].words().last() else ""
+    listed = (read_file("out/cuts.csv") else "").lines()[1].split(',').get(1) else ""
+    for time in [told, listed] {
+      expect run_command("text out/lesson.rec --at {time}") == CommandResult { stdout: "a" }
+    }
+  })
+}
+
 test "the sound comes out as a WAV file" with scenarios {
   with_tool(() => {
     expect record_into("out", "samples 1 2\ninsert 0 \"a\"\nsamples 3").exit_code == 0
