@@ -14,6 +14,10 @@ reverses the edits made since. Older material drains to disk, so memory stays fi
     def saudação(nome):
     $ tmp/retake wav tmp/aula/lesson.rec > tmp/aula.wav
 
+`--at` takes a duration, or a time as the messages and `cuts.csv` print it: any number of minutes, a
+colon, two digits of seconds under 60, and optionally a point and three digits. So `1:01.500` is
+`61500ms`.
+
 ## Sessions
 `record FOLDER [SESSION]` reads events from a file, or from standard input as they arrive. Only sound
 moves the clock, so an edit or a retake happens right after the sound above it.

@@ -7,6 +7,7 @@ import tasks
 import ./document { BadEdit }
 import ./editor { BadAnswer, Show }
 import ./lesson { BadLesson }
+import ./lesson_time { LessonTime }
 import ./own_file { OwnFile }
 import ./pauses { Level, PauseRule }
 import ./pcm { Rate }
@@ -57,10 +58,9 @@ data Record {
 }
 
 data Replay {
-  at: LessonTime?,  // stop at this time in the lesson
+  at: LessonTime?,  // stop at this time in the lesson, such as 61500ms or 1:01.500
 }
 
-type LessonTime = Duration where it >= 0s, "can't be negative"
 type PauseLength = Duration where 0s < it < recording.held_time, "must be between 0s and 1m"
 
 type UnderAMinute = Duration
@@ -68,7 +68,7 @@ type UnderAMinute = Duration
 
 Command is cli.Cli
 Record is cli.Cli
-Replay is cli.Cli
+Replay is cli.Cli { at as "--at TIME" }
 
 fn record(folder: Path, input: Path?, options: Record) -> u8 {
   session = Session.new(io.reader_or_stdin(input), options.rate, needs_line_ends: options.editor)
@@ -165,7 +165,8 @@ fn report_unwritten(cause: io.Error) -> u8 {
 fn run(command: Command) -> u8 {
   match command {
     :record(folder, input, options) => return record(folder.path(), input?.path(), options)
-    :text(file, options) => playback.write_text(io.open(file.path()), options.at, io.write_stdout)
+    :text(file, options) =>
+      playback.write_text(io.open(file.path()), options.at?.since_start, io.write_stdout)
     :wav(file) => playback.write_wav(io.open(file.path()), io.write_stdout)
   }
 
