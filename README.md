@@ -54,6 +54,14 @@ stumble. With 0s, one loud sample is enough. This has two limits:
 - A click still breaks a run of quiet, so quiet with clicks in it may not be a pause.
 - A long run of loud typing can count as speech.
 
+A retake can't be undone, so take care:
+- A slip typed in silence takes the sentence before it, since a pause only qualifies once speech
+  follows it.
+- A key that bounces takes back twice, since each further retake goes back one more pause.
+- `--quiet-level` has to lie between the room's noise and your softest speech. If it's below the
+  noise, there are no pauses, so a retake takes the whole lesson or is refused. If it's above a soft
+  stumble, that counts as quiet, and the sentence before it goes too.
+
 By default, the cut falls at the pause's end. An edit at exactly the cut's instant stays, so starter
 code that's loaded before any sound survives every retake.
 

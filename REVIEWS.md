@@ -1,4 +1,6 @@
 # Reviews
+The owner has settled every question below. The program was changed for 1, 5, 6, 11, 13 and `--at`,
+and stays as it was for the rest. README.md warns of 8, 10 and 14.
 
 ## 2027-01-08, at 2326985
 No bug found.
