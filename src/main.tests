@@ -1087,6 +1087,20 @@ test "whatever delays it, a signal is answered in a second, and no more of them 
   })
 }
 
+test "a signal is answered in a second while the files are still being created" with scenarios {
+  with_tool(() => {
+    scenarios.main_host().edit_disk((edit disk) => disk.folders["out"] = true)
+    set_disk_fault(each(scenarios.DiskFault.slow(3s), :stalled("out")))
+    process = start_command("record out --rate 100")
+    wait(100ms)
+    process.signal(:int)
+    expect becomes_true(1s, () => process.stderr() == "saving the lesson\n")
+    set_disk_fault(:ok)
+    expect process.wait_for_exit(1m) == 130
+    expect run_command("text out/lesson.rec") == CommandResult {}
+  })
+}
+
 test "of several signals, it ends by SIGTERM, or else by SIGINT" with scenarios {
   with_tool(() => {
     (first, second, exit_code) = each(

@@ -41,6 +41,7 @@ pub fn at_signal<T>(take input: T, work: concurrent fn(edit T) -> u8) -> u8 {
         edit job,
         () => cores.each(2, core => if core == 1 { watch(queue) }),
         (edit running) => {
+          _ = tasks.sleep(0s)  // This lets the other core start before the work can block this one.
           running.exit_code = tasks.cancel_when(() => work(edit running.input), wait_for_signal)
         },
       )
