@@ -346,6 +346,8 @@ pub fn Recording.finish(edit self) -> Text {
     @lesson.add(piece)
   })
 
+  // Nothing from here on adds to the lesson.
+  prove @lesson.added == @recorder.written
   @lesson.save()
   @files.final_text.add(@recorder.text.text())
   @files.final_text.sync()
