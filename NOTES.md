@@ -45,9 +45,9 @@ None.
   none. It ends at that sample, and has to qualify like any other. After a cut to it, the next try
   has the lesson's first loud sample, and so can be taken back too.
 - A pause is still held while its last 300 ms (`--pause`) are, so a retake reaches back at most
-  59.7 s, even with a trim. A shorter one at the lesson's start is held only while no sound has drained,
-  which is up to a whole minute. After a cut, a retake reaches less far until the minute has filled
-  again.
+  59.7 s, even with a trim. A shorter one at the lesson's start is held only while no sound has
+  drained, which is up to a whole minute. After a cut, a retake reaches less far until the minute has
+  filled again.
 - Each further retake goes back one more qualifying pause. Its cut then swallows the one before, and
   both keep their rows in cuts.csv.
 - A refused retake is reported on standard error. It isn't in cuts.csv, and the session goes on.
@@ -95,6 +95,7 @@ None.
 - Playback may not notice whole records that were removed, repeated or swapped.
 - `wav` doesn't check that edits fit the text, and can't read a lesson from a pipe.
 - `wav` refuses sound of over 4 GiB, which is 12.4 hours at 48 kHz. The lesson itself has no limit.
+- `--at` refuses a time that's too long for a duration, which is many thousands of years.
 - A duration is rounded up to a whole sample, and a printed time is rounded down to a millisecond. So
   `--at` may show an edit that's less than a sample later, and if `--pause` rounds up to a whole
   minute, only the lesson's start can qualify.
