@@ -188,6 +188,15 @@ test "a wrong answer ends the session, and the lesson is saved complete" with sc
   })
 }
 
+test "a show's cursor counts code points, and a second answer to it is refused" with scenarios {
+  with_tool(() => {
+    input = "text \"a🐍b\"\nspeech 1s\ndelete 1 1\nretake\nshown 1\nshown 1\n"
+    result = run_command("record aula --editor", input: input)
+    expect result.exit_code == 1 and result.stdout == "show 1 2 \"a🐍b\"\n"
+    expect result.stderr.contains("line 6: that show, or a later one, has already been answered")
+  })
+}
+
 test "a stale edit is a bad line after more than 5 s of sound, kept or not" with scenarios {
   with_tool(() => {
     input = """
@@ -296,6 +305,15 @@ test "wherever an editor's line breaks off, none of it counts" with scenarios {
       expect result.exit_code == Int(not is_skipped)
       expect result.stderr == whole.stderr.replace("saved", "{message}saved")
     }
+  })
+}
+
+test "a last comment needs no line end" with scenarios {
+  with_tool(() => {
+    input = "speech 1s\ndelete 0 0\nretake\nshown 1\nspeech 2s\n# fim"
+    result = run_command("record aula --editor", input: input)
+    expect result.exit_code == 0 and result.stdout == "show 1 0 \"\"\n"
+    expect result.stderr.ends_with("saved 0:02.000 with 1 cut\n")
   })
 }
 

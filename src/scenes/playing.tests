@@ -29,6 +29,14 @@ test "--at takes minutes and seconds" with scenarios {
   })
 }
 
+test "--at refuses a negative time" with scenarios {
+  with_tool(() => {
+    expect record_into("aula", stumble).exit_code == 0
+    result = run_command("text aula/lesson.rec --at=-1s")
+    expect result.exit_code == 2 and result.stdout == "" and result.stderr.contains("--at")
+  })
+}
+
 test "a time that's printed brings --at to that very millisecond" (ms: UnderTwelveMinutes)
     with scenarios {
   with_tool(() => {

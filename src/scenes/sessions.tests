@@ -53,6 +53,40 @@ test "a mistake ends the session, and what came before it is saved" with scenari
   })
 }
 
+test "a file with a byte order mark and CR LF ends at its mistake, and stays playable"
+    with scenarios {
+  with_tool(() => {
+    write_file(
+      "aula.txt",
+      "\u{feff}# aula 1\r\ninsert 0 \"olá\"\r\npcm 2\r\nabcdsamples 50 0 51 50 51\r\n"
+        + "delete 0 1\r\nretake\r\ndelete 2 2\r\nspeech 1s\r\n",
+    )
+
+    result = run_command("record aula aula.txt --rate 50 --pause 40ms --quiet-level 50")
+    expect result.exit_code == 1 and result.stdout == ""
+    expect result.stderr.contains("line 7: the edit is outside the text")
+
+    wav = run_command("wav aula/lesson.rec")
+    expect wav.exit_code == 0
+    expect wav.stdout.bytes == concat([
+      "RIFF",
+      [44, 0, 0, 0],
+      "WAVEfmt ",
+      [16, 0, 0, 0, 1, 0, 1, 0, 50, 0, 0, 0, 100, 0, 0, 0, 2, 0, 16, 0],
+      "data",
+      [8, 0, 0, 0],
+      "abcd",
+      [50, 0, 0, 0],
+    ])
+
+    expect run_command("record aula", input: "insert 0 \"x\"\n")
+      == CommandResult { exit_code: 2, stderr: "retake: \"aula\": the folder isn't empty\n" }
+    expect run_command("text aula/lesson.rec") == CommandResult { stdout: "olá" }
+    expect run_command("text aula/cuts.csv")
+      == CommandResult { exit_code: 1, stderr: "retake: this isn't a lesson file\n" }
+  })
+}
+
 test "a missing session creates no lesson" with scenarios {
   with_tool(() => {
     expect run_command("record out nothing")
