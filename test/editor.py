@@ -12,12 +12,9 @@ import subprocess
 import time
 from subprocess import PIPE
 
-PROGRAM = os.environ["PROGRAM"]
-MAX_CHARS = 1 << 20
-LETTERS = 'aaaç🐍\n\r\0"\\ \x7f\u2028\ufeff'
+from helpers import MAX_CHARS, PROGRAM, check_saved
 
-# If this script was started with SIGINT ignored, the program would inherit that.
-signal.signal(signal.SIGINT, signal.default_int_handler)
+LETTERS = 'aaaç🐍\n\r\0"\\ \x7f\u2028\ufeff'
 
 
 def start(folder, *options, stdout=PIPE, stderr=PIPE):
@@ -33,11 +30,6 @@ def send(process, *lines):
 def slip(text):
     """Returns a session that keeps a second of sound, and ends with a show of this text."""
     return [f"text {json.dumps(text)}", "silence 1s", "speech 1s", "delete 0 1", "retake"]
-
-
-def check_saved(folder, text):
-    assert pathlib.Path(folder, "final.txt").read_bytes() == text.encode()
-    assert subprocess.check_output([PROGRAM, "text", f"{folder}/lesson.rec"]) == text.encode()
 
 
 def check_slip_saved(folder, text):

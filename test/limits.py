@@ -2,7 +2,6 @@
 """Runs the built program, $PROGRAM, on long sessions and on the largest input that it allows."""
 import fcntl
 import hashlib
-import json
 import os
 import pathlib
 import random
@@ -14,12 +13,9 @@ import subprocess
 import time
 import wave
 
-PROGRAM = os.environ["PROGRAM"]
-RATE = 48_000
-MAX_CHARS = 1 << 20
+from helpers import MAX_CHARS, PROGRAM, check_saved, insert, pcm, whole_text
 
-# If this script was started with SIGINT ignored, the program would inherit that.
-signal.signal(signal.SIGINT, signal.default_int_handler)
+RATE = 48_000
 
 
 def peak_memory(process):
@@ -50,23 +46,6 @@ def record(folder, pieces, *options):
         return process.returncode, messages.read(), peak
 
 
-def check_text(folder, expected):
-    assert pathlib.Path(folder, "final.txt").read_bytes() == expected.encode()
-    assert subprocess.check_output([PROGRAM, "text", f"{folder}/lesson.rec"]) == expected.encode()
-
-
-def raw(samples):
-    return b"pcm %d\n" % (len(samples) // 2) + samples
-
-
-def insert(at, text):
-    return f"insert {at} {json.dumps(text)}\n".encode()
-
-
-def whole_text(text):
-    return f"text {json.dumps(text)}\n".encode()
-
-
 def check_lesson(minutes):
     """Teaches with a stumble in every minute. Returns the peak memory."""
     kept_sound = hashlib.sha256()
@@ -82,14 +61,14 @@ def check_lesson(minutes):
                 second = speech()
                 kept_sound.update(second)
                 # This churn takes the rings of edits and letters all the way round within minutes.
-                yield raw(second) + (insert(0, "ç" * 20) + b"delete 0 20\n") * 200
+                yield pcm(second) + (insert(0, "ç" * 20) + b"delete 0 20\n") * 200
             kept_sound.update(quiet)
-            yield insert(0, f"lição {minute}\n") + raw(quiet)
-            yield raw(speech()) + b"delete 0 5\n" + insert(0, "erro") + raw(quiet) + b"retake\n"
+            yield insert(0, f"lição {minute}\n") + pcm(quiet)
+            yield pcm(speech()) + b"delete 0 5\n" + insert(0, "erro") + pcm(quiet) + b"retake\n"
 
     code, messages, peak = record("long", session())
     assert code == 0, messages
-    check_text("long", "".join(f"lição {minute}\n" for minute in reversed(range(minutes))))
+    check_saved("long", "".join(f"lição {minute}\n" for minute in reversed(range(minutes))))
     cuts = pathlib.Path("long/cuts.csv").read_text().splitlines()[1:]
     assert [cut.split(",")[2:] for cut in cuts] == [
         [str(58 * RATE * (minute + 1)), str(2 * RATE), "2"] for minute in range(minutes)
@@ -109,7 +88,7 @@ def check_lesson(minutes):
 def check_busy_lesson(rounds):
     """Repeats every kind of line, so that a small leak in one shows. Returns the peak memory."""
     refused = b"# again\n\nspeech 60s\nretake\n"
-    taken_back = b"silence 1s\nsamples 9000\n" + raw(b"\x00\x40") + insert(0, "erro") + b"retake\n"
+    taken_back = b"silence 1s\nsamples 9000\n" + pcm(b"\x00\x40") + insert(0, "erro") + b"retake\n"
     kept = insert(0, "ç") + b"delete 0 1\n"
     # A ring's pages only count once they've been touched, so this goes all the way round first.
     warm_up = (insert(0, "a" * 32) + b"delete 0 32\n") * 40_000
@@ -118,7 +97,7 @@ def check_busy_lesson(rounds):
     code, messages, peak = record("busy", session, "--rate", "1")
     assert code == 0 and messages.endswith(f"with {rounds:,} cuts\n"), messages[-200:]
     assert messages.count("refused") == rounds
-    check_text("busy", "")
+    check_saved("busy", "")
     shutil.rmtree("busy")
     return peak
 
@@ -129,7 +108,7 @@ def check_busy_editor(rounds):
     session = [whole_text("olá"), *(slip + b"shown %d\n" % (show + 1) for show in range(rounds))]
     code, messages, peak = record("shown", session, "--rate", "1", "--editor")
     assert code == 0 and messages.count("dropped 1 stale edit\n") == rounds, messages[-200:]
-    check_text("shown", "olá")
+    check_saved("shown", "olá")
     shutil.rmtree("shown")
     return peak
 
@@ -154,7 +133,7 @@ def check_largest_input():
     session = [insert(0, longest), stumble, insert(0, "!")]
     code, messages, _ = record("largest", session, "--rate", "384000")
     assert code == 1 and "line 7: the text would be longer" in messages, messages
-    check_text("largest", longest)
+    check_saved("largest", longest)
 
     code, messages, _ = record("wide", [b"samples" + b" 0" * (8 * MAX_CHARS - 4) + b"\n"])
     assert code == 0, messages
@@ -167,12 +146,12 @@ def check_largest_whole_text():
     session = [whole_text("a" * MAX_CHARS), whole_text(longest), whole_text("b" * (MAX_CHARS + 1))]
     code, messages, _ = record("whole", session)
     assert code == 1 and "line 3: the text would be longer" in messages, messages
-    check_text("whole", longest)
+    check_saved("whole", longest)
 
 
 def check_most_clicks():
     """A retake passes over a minute in which every other sample is a click with its own pause."""
-    clicks = raw(b"\x00\x00\x00\x40" * 192_000)
+    clicks = pcm(b"\x00\x00\x00\x40" * 192_000)
     session = [b"speech 1s\n", *[clicks] * 59, b"retake\n"]
     code, messages, _ = record("clicks", session, "--rate", "384000", "--pause", "1us")
     assert code == 0 and "took back 1:00.000 and 0 edits, to 0:00.000" in messages, messages
@@ -184,7 +163,7 @@ def check_longest_trim():
     session = [b"speech 1s\nsilence 59.2s\nspeech 1s\n", keystrokes, b"retake\n"]
     code, messages, _ = record("trimmed", session, "--rate", "384000", "--trim", "59.999999s")
     assert code == 0 and "took back 0:59.700 and 65,536 edits, to 0:01.500" in messages, messages
-    check_text("trimmed", "")
+    check_saved("trimmed", "")
 
 
 def check_reach():
@@ -195,11 +174,11 @@ def check_reach():
         stumble = [b"silence 1s\nspeech 1s\n", typing]
         code, messages, _ = record(f"{edits} edits", [*stumble, b"retake\n"])
         assert code == 0 and f"took back 0:01.000 and {edits} edits" in messages, messages
-        check_text(f"{edits} edits", "")
+        check_saved(f"{edits} edits", "")
 
         code, messages, _ = record(f"over {edits}", [*stumble, insert(0, "!"), b"retake\n"])
         assert code == 0 and "retake refused" in messages and "saved 0:02.000" in messages, messages
-        check_text(f"over {edits}", "!")
+        check_saved(f"over {edits}", "!")
 
 
 def check_stop():
@@ -210,7 +189,7 @@ def check_stop():
         assert b"refused" in process.stderr.readline()
         process.terminate()
         assert process.wait() == -signal.SIGTERM
-    check_text("stopped", "olá")
+    check_saved("stopped", "olá")
 
 
 def check_ignored_signal(ignored):
@@ -239,7 +218,7 @@ def expect_saved_at_signal(process, folder, presses=0):
         assert process.wait(timeout=30) == -signal.SIGTERM
     finally:
         process.kill()
-    check_text(folder, "olá")
+    check_saved(folder, "olá")
 
 
 def check_stop_with_backlog():
@@ -296,7 +275,7 @@ def check_broken_input():
     result = subprocess.run(command, stdin=theirs, stderr=subprocess.PIPE, text=True)
     assert result.returncode == 2 and "standard input" in result.stderr, result
     assert result.stderr.endswith("saved 0:05.000 with 0 cuts\n"), result
-    check_text("broken", "olá")
+    check_saved("broken", "olá")
 
 
 ten_minutes, hour = check_lesson(10), check_lesson(60)

@@ -12,7 +12,8 @@ import shutil
 import struct
 import subprocess
 
-PROGRAM = os.environ["PROGRAM"]
+from helpers import PROGRAM
+
 LETTERS = 'aç🐍\n\r\0"\\ #\x7f\xa0\u0301\u2028\ufeff'
 
 
@@ -122,7 +123,7 @@ class Model:
         return next((text for made, text, _ in self.earlier_texts if made > instant), self.text)
 
 
-def raw(samples):
+def sample_bytes(samples):
     return struct.pack(f"<{len(samples)}h", *samples)
 
 
@@ -164,7 +165,7 @@ def draw_event(rng, model):
     samples = rng.choices(levels, k=max(0, near + rng.randint(-1, 1)))
     model.hear(samples)
     if rng.random() < 0.5:
-        return f"pcm {len(samples)}{end}".encode() + raw(samples)
+        return f"pcm {len(samples)}{end}".encode() + sample_bytes(samples)
     return f"samples {' '.join(map(str, samples))}{end}".encode()
 
 
@@ -196,7 +197,7 @@ def check_session(seed, has_editor, trim_ms=0, rates=(1, 2, 3, 7, 10, 100, 1000)
     assert result.stdout.decode() == "".join(model.shows), seed
     assert pathlib.Path("out/cuts.csv").read_text().splitlines()[1:] == model.rows, seed
     assert pathlib.Path("out/final.txt").read_bytes() == play("text") == model.text.encode(), seed
-    assert play("wav")[44:] == raw(model.sound), seed
+    assert play("wav")[44:] == sample_bytes(model.sound), seed
     second = rng.randint(0, len(model.sound) // rate)
     assert play("text", "--at", f"{second}s") == model.text_at(second * rate).encode(), seed
     shutil.rmtree("out")

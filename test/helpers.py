@@ -1,0 +1,31 @@
+"""What the scripts in this folder share. It has no #! line, so it isn't run as one of them."""
+import json
+import os
+import pathlib
+import signal
+import subprocess
+
+PROGRAM = os.environ["PROGRAM"]
+MAX_CHARS = 1 << 20
+
+# If a script was started with SIGINT ignored, the program would inherit that.
+signal.signal(signal.SIGINT, signal.default_int_handler)
+
+
+def pcm(sample_bytes):
+    """Returns a session's `pcm` line, and then these samples."""
+    return b"pcm %d\n" % (len(sample_bytes) // 2) + sample_bytes
+
+
+def insert(at, text):
+    return f"insert {at} {json.dumps(text)}\n".encode()
+
+
+def whole_text(text):
+    return f"text {json.dumps(text)}\n".encode()
+
+
+def check_saved(folder, text):
+    """Checks that the lesson is complete, and that it and final.txt both give this text."""
+    assert pathlib.Path(folder, "final.txt").read_bytes() == text.encode()
+    assert subprocess.check_output([PROGRAM, "text", f"{folder}/lesson.rec"]) == text.encode()
