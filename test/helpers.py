@@ -4,6 +4,7 @@ import os
 import pathlib
 import signal
 import subprocess
+from subprocess import PIPE
 
 PROGRAM = os.environ["PROGRAM"]
 MAX_CHARS = 1 << 20
@@ -23,6 +24,28 @@ def insert(at, text):
 
 def whole_text(text):
     return f"text {json.dumps(text)}\n".encode()
+
+
+def wait_for_refused_retake(process):
+    """Returns once the recorder has handled all the input before a retake that it refuses.
+
+    Sound and edits print nothing, so a script can't see how far the recorder has got. A refused
+    retake prints a message, and changes nothing in the lesson.
+    """
+    assert b"refused" in process.stderr.readline()
+
+
+def start_mid_lesson(folder, session, **popen_options):
+    """Returns a recorder that has handled this session, and is waiting for more.
+
+    The session mustn't leave a pause that a retake could go back to.
+    """
+    command = [PROGRAM, "record", folder]
+    process = subprocess.Popen(command, stdin=PIPE, stderr=PIPE, **popen_options)
+    process.stdin.write(session + b"retake\n")
+    process.stdin.flush()
+    wait_for_refused_retake(process)
+    return process
 
 
 def check_saved(folder, text):

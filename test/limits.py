@@ -1,14 +1,10 @@
 #!/usr/bin/env python3
 """Runs the built program, $PROGRAM, on long sessions and on the largest input that it allows."""
-import fcntl
 import hashlib
-import os
 import pathlib
 import random
 import re
 import shutil
-import signal
-import socket
 import subprocess
 import time
 import wave
@@ -181,103 +177,6 @@ def check_reach():
         check_saved(f"over {edits}", "!")
 
 
-def check_stop():
-    command = [PROGRAM, "record", "stopped"]
-    with subprocess.Popen(command, stdin=subprocess.PIPE, stderr=subprocess.PIPE) as process:
-        process.stdin.write(b"speech 1m\n" + insert(0, "olá") + b"speech 5s\nretake\n")
-        process.stdin.flush()
-        assert b"refused" in process.stderr.readline()
-        process.terminate()
-        assert process.wait() == -signal.SIGTERM
-    check_saved("stopped", "olá")
-
-
-def check_ignored_signal(ignored):
-    """A signal that it's started to ignore, as by nohup or a script's &, doesn't end the session."""
-    with subprocess.Popen(
-        [PROGRAM, "record", ignored.name],
-        stdin=subprocess.PIPE,
-        stderr=subprocess.PIPE,
-        preexec_fn=lambda: signal.signal(ignored, signal.SIG_IGN),
-    ) as process:
-        process.stdin.write(b"retake\n")
-        process.stdin.flush()
-        assert b"refused" in process.stderr.readline()
-        process.send_signal(ignored)
-        time.sleep(0.2)
-        _, messages = process.communicate(b"speech 1s\n")
-    assert process.returncode == 0 and messages == b"saved 0:01.000 with 0 cuts\n", messages
-
-
-def expect_saved_at_signal(process, folder, presses=0):
-    process.terminate()
-    for _ in range(presses):
-        time.sleep(0.5)
-        process.send_signal(signal.SIGINT)
-    try:
-        assert process.wait(timeout=30) == -signal.SIGTERM
-    finally:
-        process.kill()
-    check_saved(folder, "olá")
-
-
-def check_stop_with_backlog():
-    """A stuck retake button leaves minutes of searching in the input that's already been read."""
-    # The comment makes the reader's chunks grow to their full size first.
-    start = insert(0, "olá") + b"#" * 200_000 + b"\nsilence 1m\n"
-    pathlib.Path("stuck button").write_bytes(start + b"retake\n" * 100_000)
-    command = [PROGRAM, "record", "backlog", "stuck button", "--rate", "384000"]
-    with subprocess.Popen(command, stderr=subprocess.PIPE) as process:
-        assert b"refused" in process.stderr.readline()
-        expect_saved_at_signal(process, "backlog")
-
-
-def check_stop_with_unread_messages():
-    """Standard error is full, as a terminal is after Ctrl-S, when a retake has to be reported."""
-    unread, messages = os.pipe()
-    os.write(messages, bytes(fcntl.fcntl(messages, fcntl.F_GETPIPE_SZ)))
-    pathlib.Path("stumble").write_bytes(insert(0, "olá") + b"silence 1s\nspeech 1s\nretake\n")
-    with subprocess.Popen([PROGRAM, "record", "unread", "stumble"], stderr=messages) as process:
-        # The cut is listed just before it's reported.
-        cuts = pathlib.Path("unread/cuts.csv")
-        while process.poll() is None and not (cuts.exists() and "48000" in cuts.read_text()):
-            time.sleep(0.01)
-        expect_saved_at_signal(process, "unread", presses=2)
-    os.close(unread)
-    os.close(messages)
-
-
-def check_changed_file(name):
-    """Plays the lesson into one of its own files in mid-lesson, as a shell's > would."""
-    folder = f"changed {name}"
-    command = [PROGRAM, "record", folder]
-    with subprocess.Popen(command, stdin=subprocess.PIPE, stderr=subprocess.PIPE) as process:
-        process.stdin.write(insert(0, "ola") + b"speech 71s\nretake\n")
-        process.stdin.flush()
-        assert b"refused" in process.stderr.readline()
-        player = [PROGRAM, "text", f"{folder}/lesson.rec"]
-        text = subprocess.run(player, capture_output=True).stdout
-        pathlib.Path(folder, name).write_bytes(text)
-        if name != "lesson.rec":
-            process.stdin.close()
-        assert process.wait(timeout=30) == 2
-        messages = process.stderr.read().decode()
-    assert messages == f'retake: "{folder}/{name}": something else changed it\n', messages
-    assert pathlib.Path(folder, name).read_bytes() == b"ola"
-
-
-def check_broken_input():
-    ours, theirs = socket.socketpair()
-    ours.sendall(insert(0, "olá") + b"speech 5s\n")
-    theirs.sendall(b"?")  # Closing with this unread makes the recorder's last read fail.
-    ours.close()
-    command = [PROGRAM, "record", "broken"]
-    result = subprocess.run(command, stdin=theirs, stderr=subprocess.PIPE, text=True)
-    assert result.returncode == 2 and "standard input" in result.stderr, result
-    assert result.stderr.endswith("saved 0:05.000 with 0 cuts\n"), result
-    check_saved("broken", "olá")
-
-
 ten_minutes, hour = check_lesson(10), check_lesson(60)
 check_same_memory(ten_minutes, hour)
 check_same_memory(check_busy_lesson(1000), check_busy_lesson(200_000))
@@ -288,12 +187,4 @@ check_largest_whole_text()
 check_most_clicks()
 check_longest_trim()
 check_reach()
-check_stop()
-check_ignored_signal(signal.SIGINT)
-check_ignored_signal(signal.SIGHUP)
-check_stop_with_backlog()
-check_stop_with_unread_messages()
-for name in ["lesson.rec", "cuts.csv", "final.txt"]:
-    check_changed_file(name)
-check_broken_input()
 print(f"peak memory: {ten_minutes} KB for ten minutes, and {hour} KB for an hour")
