@@ -20,3 +20,13 @@ test "a duration is read as any other option's is" {
   expect parse("0") == 0s and parse("61500ms") == 61.5s and parse("1h30m") == 90m
   expect parse(each("", "5", "soon", "-1s", "0.3333333s", "99999999999999999999m")) is none
 }
+
+test "a printed time reads back, rounded down to the millisecond" (samples: u32, rate: Rate) {
+  expect parse(timestamp(samples, rate)) == 1ms * (Int(samples) * 1000 / rate)
+}
+
+test "a time that's too long for a duration is refused" {
+  expect parse("19215358410:06.846") == 19_215_358_410m + 6.846s
+  expect parse(each("19215358410:06.847", "18446744073709551615:00", "99999999999999999999:00"))
+    is none
+}

@@ -8,6 +8,7 @@ import ./difference { Difference }
 import ./document { BadEdit, Edit }
 import ./editor { BadAnswer, Editor, Show }
 import ./lesson
+import ./lesson_time { timestamp }
 import ./own_file { OwnFile }
 import ./pauses { PauseRule }
 import ./pcm { Rate }
@@ -277,7 +278,7 @@ fn Recording.retake(edit self) -> Show? {
     @recorder.text.chars() == old @recorder.text.chars()
   }
 
-  session_time = @timestamp(@elapsed())
+  session_time = timestamp(@elapsed(), @rate)
   cut = @recorder.retake() else {
     tell("{session_time} retake refused: there's no earlier pause left to go back to")
     return none
@@ -285,7 +286,7 @@ fn Recording.retake(edit self) -> Show? {
 
   @cut_count += 1
   @samples_removed += cut.samples
-  row = "{session_time},{@timestamp(cut.instant)},{cut.instant},{cut.samples},{cut.edits}\n"
+  row = "{session_time},{timestamp(cut.instant, @rate)},{cut.instant},{cut.samples},{cut.edits}\n"
   @files.cuts.add(row) catch cause { @cuts_failure = cause }
   tell("{session_time} {@describe(cut)}")
   if not @editor.is_connected { return none }
@@ -297,7 +298,7 @@ fn Recording.retake(edit self) -> Show? {
 pub fn Recording.report_dropped(edit self) {
   count = @editor.take_dropped()
   if count == 0 { return }
-  tell("{@timestamp(@elapsed())} dropped {count.with_noun("stale edit", "stale edits")}")
+  tell("{timestamp(@elapsed(), @rate)} dropped {count.with_noun("stale edit", "stale edits")}")
 }
 
 // How many samples have arrived, counting those that were taken back.
@@ -309,7 +310,7 @@ fn tell(message: Str) { Log.line(system.unquoted_line(message)) }
 
 fn Recording.describe(self, cut: Cut) -> Text {
   edits = cut.edits.with_noun("edit", "edits")
-  "took back {@timestamp(cut.samples)} and {edits}, to {@timestamp(cut.instant)}"
+  "took back {timestamp(cut.samples, @rate)} and {edits}, to {timestamp(cut.instant, @rate)}"
 }
 
 // Drains the last minute, and returns a summary. The lesson is saved first, since it matters most,
@@ -339,7 +340,7 @@ pub fn Recording.finish(edit self) -> Text {
   claim if succeeds { is_checked_since_last_sync(old @files) }
 
   proof recorder.replays_to_text(@recorder)
-  summary = "saved {@timestamp(@recorder.now())} with {@cut_count.with_noun("cut", "cuts")}"
+  summary = "saved {timestamp(@recorder.now(), @rate)} with {@cut_count.with_noun("cut", "cuts")}"
   @recorder.finish(piece => {
     invariant @lesson.added == @recorder.written
 
@@ -367,10 +368,4 @@ spec fn is_checked_since_last_sync(files: Files) -> Bool {
 
 spec fn is_checked(file: OwnFile) -> Bool {
   any OwnFile.check(checked) returned _ { checked.name() == file.name() }
-}
-
-// Writes a number of samples as minutes and seconds, rounded down to the millisecond.
-fn Recording.timestamp(self, samples: Size) -> Text {
-  seconds = samples / @rate
-  "{seconds / 60}:{(seconds % 60).zero_pad(2)}.{(samples % @rate * 1000 / @rate).zero_pad(3)}"
 }
