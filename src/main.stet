@@ -7,12 +7,13 @@ import tasks
 import ./document { BadEdit }
 import ./editor { BadAnswer, Show }
 import ./lesson { BadLesson }
+import ./lesson_folder { Files }
 import ./lesson_time { LessonTime }
 import ./own_file { OwnFile }
 import ./pauses { Level, PauseRule }
 import ./pcm { Rate }
 import ./playback { Unplayable }
-import ./recording { Files, Recording }
+import ./recording { Recording }
 import ./session { BadLine, Event, Session }
 import ./stopping
 
@@ -92,7 +93,7 @@ fn record_events(edit events: Session, folder: Path, options: Record) -> u8 {
   files = tasks.uncanceled(forever, () => Files.create(folder))
   var running =
     tasks.uncanceled(forever, () => Recording.start(files, options.rate, rule, options.editor))
-  exit_code = tasks.cancel_when(() => feed(edit events, edit running), () => files.keep_synced())
+  exit_code = tasks.cancel_when(() => feed(edit events, edit running), () => files.sync_and_watch())
   tasks.uncanceled(forever, () => Log.line(system.unquoted_line(running.finish())))
   exit_code
 }

@@ -1,13 +1,13 @@
-// One run of the recorder: feeds it a session, and keeps the three files of the lesson's folder.
+// Applies a session's events to the recorder and the editor, and saves the lesson at the end.
 must only panic explicitly
 
 import io
 import system
-import tasks
 import ./difference { Difference }
 import ./document { BadEdit, Edit }
 import ./editor { BadAnswer, Editor, Show }
 import ./lesson
+import ./lesson_folder { Files }
 import ./lesson_time { timestamp }
 import ./own_file { OwnFile }
 import ./pauses { PauseRule }
@@ -19,72 +19,11 @@ import ./timeline
 
 pub const held_time = 1m
 
-// A write is on the disk within a second, as long as the syncs take less than the other half.
-const sync_interval = 500ms
-
-const cuts_header = "session_time,lesson_time,lesson_sample,samples_removed,edits_reversed\n"
-
-// A recording borrows these, so that another task can sync them meanwhile.
-pub type Files { lesson: OwnFile, cuts: OwnFile, final_text: OwnFile }
-
-// Creates all the files now, so that a problem with one doesn't wait until the lesson is over.
-pub fn Files.create(folder: Path) -> Files {
-  io.make_folders(folder)
-  if not io.list_names(folder).is_empty() { fail io.error(folder, :not_empty) }
-
-  lesson_path: Path = "{folder}/lesson.rec"
-  files = Files {
-    lesson: OwnFile.create(lesson_path),
-    cuts: OwnFile.create("{folder}/cuts.csv"),
-    final_text: OwnFile.create("{folder}/final.txt"),
-  }
-
-  io.sync_parent(lesson_path)
-  files
-}
-
-// Syncs by the clock, since the next write may be a long time coming. Returns once it's canceled,
-// a sync fails or the lesson's file is changed. Those last, so `Recording.finish` reports them.
-pub fn Files.keep_synced(self) {
-  while tasks.sleep(sync_interval) is :woke {
-    // Only a change interrupts a sync, so that a slow disk can't put off the news.
-    tasks.uncanceled(
-      forever,
-      () => tasks.cancel_when(() => @sync(), () => @watch_lesson()),
-    ) catch _ {
-      return
-    }
-  }
-}
-
-fn Files.sync(self) {
-  @lesson.sync()
-  @cuts.sync()
-}
-
-// Returns once it's canceled, or finds that the lesson's file has been changed. If it can't tell,
-// it looks again.
-fn Files.watch_lesson(self) {
-  loop {
-    @lesson.check() catch cause {
-      if cause.reason is :changed { return }
-    }
-
-    if tasks.sleep(sync_interval) is not :woke { return }
-  }
-}
-
-fn Files.check(self) {
-  @lesson.check()
-  @cuts.check()
-  @final_text.check()
-}
-
 pub type Recording {
   rate: Rate,
   recorder: Recorder,
   editor: Editor,
-  lesson: lesson.Writer,
+  writer: lesson.Writer,
   files: read Files,
   cut_count: Size = 0,
   samples_removed: Size = 0,
@@ -95,7 +34,7 @@ pub type Recording {
     == Room { samples: 60 * @rate, keystrokes: 65_536, text: 1_048_576, letters: 2_097_152 }
 
   // The lesson's writer has been given exactly what has drained.
-  claim @lesson.added == @recorder.written
+  claim @writer.added == @recorder.written
 
   claim every method {
     @recorder.rule == old @recorder.rule and @editor.is_connected == old @editor.is_connected
@@ -110,12 +49,11 @@ pub fn Recording.start(files: Files, rate: Rate, rule: PauseRule, has_editor: Bo
     result.is_in_step(screen.blank()) and result.editor.is_connected == has_editor
   }
 
-  files.cuts.add(cuts_header)
   Recording {
     rate,
     recorder: Recorder.new(Capacity { samples: pcm.samples_in(held_time, rate) }, rule),
     editor: Editor.new(has_editor),
-    lesson: lesson.Writer.start(files.lesson, rate),
+    writer: lesson.Writer.start(files.lesson, rate),
     files,
   }
 }
@@ -186,9 +124,9 @@ pub fn Recording.handle(edit self, event: Event) -> Show? fails BadEdit | BadAns
 
   match event {
     :sound(samples) => @recorder.hear(samples, piece => {
-      invariant @lesson.added == @recorder.written
+      invariant @writer.added == @recorder.written
 
-      @lesson.add(piece)
+      @writer.add(piece)
     })
     :change(_) | :text(_) if @editor.is_behind() => @editor.drop_edit(@elapsed(), @rate)
     :change(change) => @change_text(change)
@@ -219,9 +157,9 @@ fn Recording.change_text(edit self, change: Edit) {
 
   if @recorder.text.refusal(change) is some(reason) { fail reason }
   @recorder.change_text(change, piece => {
-    invariant @lesson.added == @recorder.written
+    invariant @writer.added == @recorder.written
 
-    @lesson.add(piece)
+    @writer.add(piece)
   })
 }
 
@@ -286,8 +224,7 @@ fn Recording.retake(edit self) -> Show? {
 
   @cut_count += 1
   @samples_removed += cut.samples
-  row = "{session_time},{timestamp(cut.instant, @rate)},{cut.instant},{cut.samples},{cut.edits}\n"
-  @files.cuts.add(row) catch cause { @cuts_failure = cause }
+  @files.list_cut(session_time, cut, @rate) catch cause { @cuts_failure = cause }
   tell("{session_time} {@describe(cut)}")
   if not @editor.is_connected { return none }
   cursor = try cut.cursor
@@ -317,15 +254,15 @@ fn Recording.describe(self, cut: Cut) -> Text {
 // and gets its end mark last, so that the mark vouches for all three files.
 pub fn Recording.finish(edit self) -> Text {
   // The lesson's writer has got all that wasn't taken back.
-  claim if succeeds { @lesson.added == old @recorder.kept() }
+  claim if succeeds { @writer.added == old @recorder.kept() }
 
   // Trouble with another file doesn't stop that, or stop the writer from saving it.
   claim lesson.Writer.add failed _
-    or (@lesson.added == old @recorder.kept() and lesson.Writer.save called)
+    or (@writer.added == old @recorder.kept() and lesson.Writer.save called)
 
   // Replaying its edits gives the editor's text, and that's what goes in final.txt.
   claim if succeeds {
-    timeline.text_after(@lesson.added.edits) == old @recorder.text.chars()
+    timeline.text_after(@writer.added.edits) == old @recorder.text.chars()
   }
 
   claim if succeeds {
@@ -342,20 +279,20 @@ pub fn Recording.finish(edit self) -> Text {
   proof recorder.replays_to_text(@recorder)
   summary = "saved {timestamp(@recorder.now(), @rate)} with {@cut_count.with_noun("cut", "cuts")}"
   @recorder.finish(piece => {
-    invariant @lesson.added == @recorder.written
+    invariant @writer.added == @recorder.written
 
-    @lesson.add(piece)
+    @writer.add(piece)
   })
 
   // Nothing from here on adds to the lesson.
-  prove @lesson.added == @recorder.written
-  @lesson.save()
+  prove @writer.added == @recorder.written
+  @writer.save()
   @files.final_text.add(@recorder.text.text())
   @files.final_text.sync()
   if @cuts_failure is some(cause) { fail cause }
   @files.cuts.sync()
   @files.check()
-  @lesson.finish()
+  @writer.finish()
   @files.check()  // The end mark's sync may have taken a while.
   summary
 }
