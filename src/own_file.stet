@@ -4,7 +4,7 @@ must only panic explicitly
 import io
 
 // The task that writes a file shares this with the one that watches it.
-shared port Lengths = Ledger { start, add, has_always_agreed }
+shared port Lengths = Ledger { start, add, note_length, has_changed }
 
 default Lengths = Ledger {}
 
@@ -21,10 +21,11 @@ fn Ledger.add(edit self, name: Str, count: Size) {
   written = Size.of(written + count) else panic("a file has fewer than 2^56 bytes")
 }
 
-fn Ledger.has_always_agreed(edit self, name: Str, length: Size) -> Bool {
+fn Ledger.note_length(edit self, name: Str, length: Size) {
   if @written.get(name) != length { @changed.add(name) }
-  not @changed.has(name)
 }
+
+fn Ledger.has_changed(self, name: Str) -> Bool { @changed.has(name) }
 
 pub type OwnFile { file: io.File }
 
@@ -39,7 +40,8 @@ pub spec fn OwnFile.name(self) -> Str { @file.name }
 // Fails with `:changed` if it's longer or shorter than what has been written. Every later check
 // then fails too, even if the length is put right.
 pub fn OwnFile.check(self) {
-  if not Lengths.has_always_agreed(@file.name, @file.size()) { fail @file.error(:changed) }
+  Lengths.note_length(@file.name, @file.size())
+  if Lengths.has_changed(@file.name) { fail @file.error(:changed) }
 }
 
 // A file that has been changed is left as it is.
