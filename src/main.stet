@@ -2,13 +2,13 @@
 import cli
 import io
 import sockets
-import system
 import tasks
 import ./document { BadEdit }
 import ./editor { BadAnswer, Show }
 import ./lesson { BadLesson }
 import ./lesson_folder { Files }
 import ./lesson_time { LessonTime }
+import ./messages
 import ./own_file { OwnFile }
 import ./pauses { Level, PauseRule }
 import ./pcm { Rate }
@@ -39,9 +39,6 @@ claim never uses Stderr
 
 // Nothing waits for a signal in the way that lets a second Ctrl-C kill the program.
 claim never uses sockets.until_signal
-
-const bad_input = 1
-const file_trouble = 2
 
 // Records a coding lesson, and lets you take back a stumble before it reaches the file.
 type Command =
@@ -74,7 +71,7 @@ Replay is cli.Cli { at as "--at TIME" }
 fn record(folder: Path, input: Path?, options: Record) -> u8 {
   session = Session.new(io.reader_or_stdin(input), options.rate, needs_line_ends: options.editor)
   stopping.at_signal(session, (edit events) => {
-    record_events(edit events, folder, options) catch cause { report_unwritten(cause) }
+    record_events(edit events, folder, options) catch cause { messages.report_file_trouble(cause) }
   })
 }
 
@@ -94,7 +91,7 @@ fn record_events(edit events: Session, folder: Path, options: Record) -> u8 {
   var running =
     tasks.uncanceled(forever, () => Recording.start(files, options.rate, rule, options.editor))
   exit_code = tasks.cancel_when(() => feed(edit events, edit running), () => files.sync_and_watch())
-  tasks.uncanceled(forever, () => Log.line(system.unquoted_line(running.finish())))
+  tasks.uncanceled(forever, () => messages.tell(running.finish()))
   exit_code
 }
 
@@ -118,13 +115,13 @@ fn feed(edit events: Session, edit running: Recording) -> u8 {
   events.each_event(event => pass_on(event, edit running)) catch e {
     running.report_dropped()
     return match e {
-      BadLine(problem) => report(bad_input, "line {events.line}: {problem.message}")
-      BadEdit(problem) => report(bad_input, "line {events.line}: {problem.message}")
-      BadAnswer(problem) => report(bad_input, "line {events.line}: {problem.message}")
-      io.Error(cause) => if tasks.is_canceled() { 0 } else { report(file_trouble, "{cause}") }
+      BadLine(problem) => messages.report_bad_input("line {events.line}: {problem.message}")
+      BadEdit(problem) => messages.report_bad_input("line {events.line}: {problem.message}")
+      BadAnswer(problem) => messages.report_bad_input("line {events.line}: {problem.message}")
+      io.Error(cause) => if tasks.is_canceled() { 0 } else { messages.report_file_trouble(cause) }
       Stopped(_) => 0
-      UnlistedCut(_) => file_trouble
-      UnsentShow(failure) => report(file_trouble, "couldn't tell the editor: {failure.cause}")
+      UnlistedCut(_) => messages.file_trouble
+      UnsentShow(failure) => messages.report_unsent_show(failure.cause)
       Unwritable(failure) => fail failure.cause
     }
   }
@@ -154,15 +151,6 @@ fn send(show: Show) {
 // This also gives the task that syncs its turn.
 fn should_stop() -> Bool { not tasks.yield_now() }
 
-fn report(exit_code: u8, message: Str) -> u8 {
-  io.report(exit_code, "retake: {system.unquoted_line(message)}")
-}
-
-fn report_unwritten(cause: io.Error) -> u8 {
-  if cause.reason is not :changed { return report(file_trouble, "{cause}") }
-  report(file_trouble, "\"{cause.path}\": something else changed it")
-}
-
 fn run(command: Command) -> u8 {
   match command {
     :record(folder, input, options) => return record(folder.path(), input?.path(), options)
@@ -178,9 +166,9 @@ fn main() -> u8 {
   command = cli.read<Command>("retake") catch e { return cli.report(e) }
   run(command) catch e {
     match e {
-      BadLesson(fault) => report(bad_input, "{fault}")
-      Unplayable(problem) => report(bad_input, problem.message)
-      io.Error(cause) => report(file_trouble, "{cause}")
+      BadLesson(fault) => messages.report_bad_input("{fault}")
+      Unplayable(problem) => messages.report_bad_input(problem.message)
+      io.Error(cause) => messages.report_file_trouble(cause)
     }
   }
 }

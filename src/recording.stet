@@ -2,17 +2,17 @@
 must only panic explicitly
 
 import io
-import system
 import ./difference { Difference }
 import ./document { BadEdit, Edit }
 import ./editor { BadAnswer, Editor, Show }
 import ./lesson
 import ./lesson_folder { Files }
 import ./lesson_time { timestamp }
+import ./messages
 import ./own_file { OwnFile }
 import ./pauses { PauseRule }
 import ./pcm { Rate }
-import ./recorder { Capacity, Cut, Recorder, Room }
+import ./recorder { Capacity, Recorder, Room }
 import ./screen { Screen }
 import ./session { Event }
 import ./timeline
@@ -216,16 +216,16 @@ fn Recording.retake(edit self) -> Show? {
     @recorder.text.chars() == old @recorder.text.chars()
   }
 
-  session_time = timestamp(@elapsed(), @rate)
+  session_time = @session_time()
   cut = @recorder.retake() else {
-    tell("{session_time} retake refused: there's no earlier pause left to go back to")
+    messages.tell(messages.refused(session_time))
     return none
   }
 
   @cut_count += 1
   @samples_removed += cut.samples
   @files.list_cut(session_time, cut, @rate) catch cause { @cuts_failure = cause }
-  tell("{session_time} {@describe(cut)}")
+  messages.tell(messages.took_back(session_time, cut, @rate))
   if not @editor.is_connected { return none }
   cursor = try cut.cursor
   @editor.show(@recorder.text.text(), cursor, @elapsed())
@@ -234,8 +234,7 @@ fn Recording.retake(edit self) -> Show? {
 // This is due when the editor catches up, and when the session ends.
 pub fn Recording.report_dropped(edit self) {
   count = @editor.take_dropped()
-  if count == 0 { return }
-  tell("{timestamp(@elapsed(), @rate)} dropped {count.with_noun("stale edit", "stale edits")}")
+  if count > 0 { messages.tell(messages.dropped(@session_time(), count)) }
 }
 
 // How many samples have arrived, counting those that were taken back.
@@ -243,12 +242,7 @@ fn Recording.elapsed(self) -> Size {
   Size.of(@recorder.now() + @samples_removed) else panic("a session is under 5,000 years")
 }
 
-fn tell(message: Str) { Log.line(system.unquoted_line(message)) }
-
-fn Recording.describe(self, cut: Cut) -> Text {
-  edits = cut.edits.with_noun("edit", "edits")
-  "took back {timestamp(cut.samples, @rate)} and {edits}, to {timestamp(cut.instant, @rate)}"
-}
+fn Recording.session_time(self) -> Text { timestamp(@elapsed(), @rate) }
 
 // Drains the last minute, and returns a summary. The lesson is saved first, since it matters most,
 // and gets its end mark last, so that the mark vouches for all three files.
@@ -277,7 +271,7 @@ pub fn Recording.finish(edit self) -> Text {
   claim if succeeds { is_checked_since_last_sync(old @files) }
 
   proof recorder.replays_to_text(@recorder)
-  summary = "saved {timestamp(@recorder.now(), @rate)} with {@cut_count.with_noun("cut", "cuts")}"
+  summary = messages.saved(@recorder.now(), @cut_count, @rate)
   @recorder.finish(piece => {
     invariant @writer.added == @recorder.written
 
