@@ -1,5 +1,6 @@
 // Runs the real main on a simulated machine. This has the helpers that scenes share, and the
 // examples in README.md. The other scenes are in scenes/, which has a file for each topic.
+import tasks
 import server/scenarios { read_file_bytes, run_command, write_file, CommandResult }
 
 // A session with one retake. `with_tool` also puts it in a file named stumble.

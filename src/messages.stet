@@ -33,6 +33,10 @@ pub fn saved(samples: Size, cut_count: Size, rate: Rate) -> Text {
 // This and the other reports print their message, and return the exit code.
 pub fn report_bad_input(problem: Str) -> u8 { report(bad_input, problem) }
 
+pub fn report_bad_line(line: Size, problem: Str) -> u8 {
+  report_bad_input("line {line}: {problem}")
+}
+
 pub fn report_file_trouble(cause: io.Error) -> u8 {
   message = if cause.reason is :changed {
     "\"{cause.path}\": something else changed it"

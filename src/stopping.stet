@@ -1,4 +1,4 @@
-// Stops the work at a signal, and gives it time to save, however many more signals come.
+// Catches the signals that stop a session, and leaves time to save, however many of them come.
 //
 // `sockets.until_signal` won't do, since it lets a second Ctrl-C kill the program. The signals are
 // read on a core of their own, so that a write that hangs can't hold up the message or the limit.
@@ -17,6 +17,8 @@ const arrival = tasks.Notify.new()
 
 locked port Received = Arrivals { add, strongest }
 
+default Received = Arrivals {}
+
 type Arrivals { signals: List<SignalKind> = [] }
 
 fn Arrivals.add(edit self, signal: SignalKind) {
@@ -31,29 +33,31 @@ fn Arrivals.strongest(self) -> SignalKind? {
 // A task can't edit what it captures, so the work is lent its input and a place for its result.
 type Job<T> { input: T, exit_code: u8 = 0 }
 
-// Runs `work`, and returns its exit code. A signal cancels it, and then ends the program once main
-// has returned.
-pub fn at_signal<T>(take input: T, work: concurrent fn(edit T) -> u8) -> u8 {
+// Runs `work`, and returns its exit code. A signal only cancels what the work runs inside
+// `cancel_at_signal`. It then ends the program, once main has returned.
+pub fn with_signals_caught<T>(take input: T, work: concurrent fn(edit T) -> u8) -> u8 {
   var job = Job { input }
-  with Received = Arrivals {} {
-    sockets.receive_signals(not_ignored(stop_signals), queue => {
-      tasks.cancel_when_with(
-        edit job,
-        () => cores.each(2, core => if core == 1 { watch(queue) }),
-        (edit running) => {
-          _ = tasks.sleep(0s)  // This lets the other core start before the work can block this one.
-          running.exit_code = tasks.cancel_when(() => work(edit running.input), wait_for_signal)
-        },
-      )
+  sockets.receive_signals(not_ignored(stop_signals), queue => {
+    tasks.cancel_when_with(
+      edit job,
+      () => cores.each(2, core => if core == 1 { watch(queue) }),
+      (edit running) => {
+        _ = tasks.sleep(0s)  // This lets the other core start before the work can block this one.
+        running.exit_code = work(edit running.input)
+      },
+    )
 
-      // The work may have ended before the other core saw these.
-      while queue.next(wait: 0s) is some(signal) { note(signal) }
-    })
+    // The work may have ended before the other core saw these.
+    while queue.next(wait: 0s) is some(signal) { note(signal) }
+  })
 
-    if Received.strongest() is some(signal) { Signals.exit_with_signal(signal) }
-  }
-
+  if Received.strongest() is some(signal) { Signals.exit_with_signal(signal) }
   job.exit_code
+}
+
+// Runs `step`, and cancels it when a signal comes, or at once if one has come already.
+pub fn cancel_at_signal<R, E>(step: fn() -> R fails E) -> R {
+  tasks.cancel_when(step, wait_for_signal)
 }
 
 fn wait_for_signal() {
