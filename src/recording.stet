@@ -216,7 +216,7 @@ fn Recording.retake(edit self) -> Show? {
     @recorder.text.chars() == old @recorder.text.chars()
   }
 
-  session_time = @session_time()
+  session_time = timestamp(@elapsed(), @rate)
   cut = @recorder.retake() else {
     messages.tell(messages.refused(session_time))
     return none
@@ -234,15 +234,15 @@ fn Recording.retake(edit self) -> Show? {
 // This is due when the editor catches up, and when the session ends.
 pub fn Recording.report_dropped(edit self) {
   count = @editor.take_dropped()
-  if count > 0 { messages.tell(messages.dropped(@session_time(), count)) }
+  if count > 0 {
+    messages.tell(messages.dropped(timestamp(@elapsed(), @rate), count))
+  }
 }
 
 // How many samples have arrived, counting those that were taken back.
 fn Recording.elapsed(self) -> Size {
   Size.of(@recorder.now() + @samples_removed) else panic("a session is under 5,000 years")
 }
-
-fn Recording.session_time(self) -> Text { timestamp(@elapsed(), @rate) }
 
 // Drains the last minute, and returns a summary. The lesson is saved first, since it matters most,
 // and gets its end mark last, so that the mark vouches for all three files.
