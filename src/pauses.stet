@@ -1,4 +1,4 @@
-// Finds the pause that a retake goes back to, and how far into it the cut may fall.
+// Finds the pause that a retake goes back to. `Recorder.trimmed` says where in it the cut falls.
 //
 // No pause is looked for while sound arrives. The held sound is searched when a retake asks, so
 // there's no list of pauses to keep in step with cuts.
@@ -19,6 +19,8 @@ pub data PauseRule { length: Size, quiet_level: Level, min_speech: Size, trim: S
 
 fn PauseRule.is_quiet(self, sample: i16) -> Bool { Int(sample).abs() <= @quiet_level }
 
+// The claims' word for loud. It's kept apart from `is_quiet`, which the code uses, so that one slip
+// can't change both.
 pub spec fn PauseRule.is_loud(self, sample: i16) -> Bool {
   sample < -@quiet_level or sample > @quiet_level
 }
@@ -28,14 +30,12 @@ pub spec fn PauseRule.is_loud(self, sample: i16) -> Bool {
 pub spec fn PauseRule.has_pause_before(self, sound: Ring<i16>, instant: Int) -> Bool {
   quiet_from = if instant < @length { 0 } else { instant - @length }
   sound.start <= quiet_from <= instant <= sound.end
-    and every earlier in quiet_from..instant { -@quiet_level <= sound.at(earlier) <= @quiet_level }
+    and every earlier in quiet_from..instant { not @is_loud(sound.at(earlier)) }
 }
 
 // Whether a pause that's still held ends at this instant, with a loud sample.
 pub spec fn PauseRule.ends_at(self, sound: Ring<i16>, instant: Int) -> Bool {
-  @has_pause_before(sound, instant)
-    and instant < sound.end
-    and not (-@quiet_level <= sound.at(instant) <= @quiet_level)
+  @has_pause_before(sound, instant) and instant < sound.end and @is_loud(sound.at(instant))
 }
 
 // Whether a pause that's still held ends at this instant, and enough speech follows it. The next
@@ -59,9 +59,8 @@ pub spec fn PauseRule.loud_count(self, sound: Ring<i16>, from: Int, to: Int) -> 
   decreases max(to - from, 0)
 
   if to <= from { return 0 }
-  is_loud =
-    sound.start < to <= sound.end and not (-@quiet_level <= sound.at(to - 1) <= @quiet_level)
-  @loud_count(sound, from, to - 1) + if is_loud { 1 } else { 0 }
+  is_counted = sound.start < to <= sound.end and @is_loud(sound.at(to - 1))
+  @loud_count(sound, from, to - 1) + if is_counted { 1 } else { 0 }
 }
 
 pub proof fn counts_no_less(rule: PauseRule, sound: Ring<i16>, earlier: Int, from: Int, to: Int) {
@@ -95,16 +94,6 @@ pub fn PauseRule.latest_end(self, sound: Ring<i16>) -> Size? {
   none
 }
 
-// Returns the earliest instant at which the sound lets this pause be cut. What's left of the pause
-// has to be held, or the next try couldn't be taken back to it.
-pub fn PauseRule.earliest_cut(self, sound: Ring<i16>, end: Size) -> Size {
-  proved require @ends_at(sound, end)
-
-  wanted = max(end - @trim, if sound.start == 0 { 0 } else { sound.start + @length })
-  loud = @last_loud(sound, @pause_start(wanted), @pause_start(end)) else return wanted
-  loud + 1 + @length
-}
-
 // Returns the end of the last pause before this loud sample, whether or not it qualifies.
 fn PauseRule.end_before(self, sound: Ring<i16>, loud: Size) -> Size? {
   require sound.start <= loud < sound.end and not @is_quiet(sound.at(loud))
@@ -128,7 +117,7 @@ fn PauseRule.end_before(self, sound: Ring<i16>, loud: Size) -> Size? {
 }
 
 // Where the quiet has to begin, at the latest, for a pause to end at this instant.
-fn PauseRule.pause_start(self, end: Size) -> Size { max(end - @length, 0) }
+pub fn PauseRule.pause_start(self, end: Size) -> Size { max(end - @length, 0) }
 
 fn PauseRule.has_speech(self, sound: Ring<i16>, from: Size, to: Size) -> Bool {
   require sound.start <= from < to <= sound.end
@@ -159,7 +148,7 @@ fn PauseRule.first_loud(self, sound: Ring<i16>, from: Size, to: Size) -> Size? {
   none
 }
 
-fn PauseRule.last_loud(self, sound: Ring<i16>, from: Size, to: Size) -> Size? {
+pub fn PauseRule.last_loud(self, sound: Ring<i16>, from: Size, to: Size) -> Size? {
   require sound.start <= from <= to <= sound.end
   claim if result is some(found) { from <= found < to and not @is_quiet(sound.at(found)) }
   claim every instant in from..to {

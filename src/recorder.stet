@@ -119,6 +119,8 @@ pub spec fn Recorder.has_latest_pause_at(self, end: Int) -> Bool {
 // Whether the pause that ends at `end` may be cut at this instant. The cut is in the held sound, at
 // most `trim` early, a whole pause after all that has drained and after every loud sample before
 // `end`, and at or after every edit made by then.
+//
+// These are the four limits of `trimmed`, kept apart from it so that one slip can't change both.
 pub spec fn Recorder.allows_cut(self, end: Int, instant: Int) -> Bool {
   max(@sound.start, end - @rule.trim) <= instant <= end <= @now()
     and (@sound.start == 0 or @sound.start + @rule.length <= instant)
@@ -240,11 +242,7 @@ pub fn Recorder.retake(edit self) -> Cut? {
 
   // It keeps just the edits that a cut at the pause's end would.
   claim every end in 0..old @now() {
-    if (old self).has_latest_pause_at(end) {
-      every number, keystroke in old @history() {
-        (number < @history().size) == (keystroke.instant <= end)
-      }
-    }
+    if (old self).has_latest_pause_at(end) { @kept().has_edits_until(old @kept(), end) }
   }
 
   // It leaves a whole pause, or the lesson's start, for the next try to be taken back to.
@@ -261,11 +259,10 @@ pub fn Recorder.retake(edit self) -> Cut? {
       and @kept().is_cut_from(old @kept(), cut.instant)
       and cut.samples == old @now() - cut.instant
       and cut.edits == (old @history()).size - @history().size
-      and @history() == (old @history())[..@history().size]
-      and every number, keystroke in old @history() {
-        (number < @history().size) == (keystroke.instant <= cut.instant)
-      }
   }
+
+  // The edits that stay also keep the characters that they erased, which `kept` leaves out.
+  claim @history() == (old @history())[..@history().size]
 
   claim every instant in @sound.start..@now() { @sound.at(instant) == (old @sound).at(instant) }
 
@@ -304,7 +301,8 @@ pub fn Recorder.retake(edit self) -> Cut? {
 
   @cut_sound(instant)
 
-  // Edits are in order, so none that was undone came before the cut.
+  // Edits are in order, so none that was undone came before the cut. This repeats
+  // `has_edits_until` for the proof's sake, in terms of the keystrokes that the loop undid.
   prove every number, keystroke in old @history() {
     (number < @history().size) == (keystroke.instant <= instant)
   }
@@ -312,19 +310,30 @@ pub fn Recorder.retake(edit self) -> Cut? {
   Cut { instant, samples, edits: edits_before - @keystrokes.end(), cursor }
 }
 
-// Returns where to cut the pause that ends here. An edit that has drained is no later than the
-// oldest held sample, so only those that are held can stop the trim.
+// Returns where to cut the pause that ends here, which is at the latest of four limits.
 fn Recorder.trimmed(self, end: Size) -> Size {
   proved require @has_pause_at(end)
   claim @trims_to(end, result)
 
-  earliest = @rule.earliest_cut(@sound, end)
+  // No more is trimmed than was asked for.
+  var instant: Size = max(end - @rule.trim, 0)
+
+  // Once sound has drained, a whole pause stays held, so that the next try can be taken back to it.
+  if @sound.start > 0 { instant = max(instant, @sound.start + @rule.length) }
+
+  // A whole pause is left after the last loud sample, even a click. For speed, this only searches
+  // where one could move the cut, and skips the pause's last stretch, which is known to be quiet.
+  loud = @rule.last_loud(@sound, @rule.pause_start(instant), @rule.pause_start(end))
+  if loud is some(position) { instant = position + 1 + @rule.length }
+
+  // The last edit that was made by the pause's end stays. One that has drained is no later than the
+  // oldest held sample, so only those that are held can stop the trim.
   for number in reverse @keystrokes.start()..@keystrokes.end() {
-    instant = @keystrokes.instant(number)
-    if instant <= end { return max(earliest, instant) }
+    edited_at = @keystrokes.instant(number)
+    if edited_at <= end { return max(instant, edited_at) }
   }
 
-  earliest
+  instant
 }
 
 // Takes back the newest keystroke, and the sound that came after it. Returns the cursor's position.

@@ -31,10 +31,15 @@ pub spec fn text_after(edits: [TimedEdit]) -> [Char] {
 }
 
 // Whether it's what is left of `whole` when all the sound and all the edits after an instant go.
-// An edit at that very instant came before the first sample that goes, so it stays.
 pub spec fn Timeline.is_cut_from(self, whole: Timeline, instant: Int) -> Bool {
   @samples.size == instant
     and @samples.is_prefix_of(whole.samples)
-    and @edits.is_prefix_of(whole.edits)
+    and @has_edits_until(whole, instant)
+}
+
+// Whether it has just the edits that `whole` has up to an instant. An edit at that very instant
+// came before the sample there, so it's one of them.
+pub spec fn Timeline.has_edits_until(self, whole: Timeline, instant: Int) -> Bool {
+  @edits.is_prefix_of(whole.edits)
     and every number, each in whole.edits { (number < @edits.size) == (each.instant <= instant) }
 }
