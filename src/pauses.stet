@@ -104,8 +104,10 @@ fn PauseRule.end_before(self, sound: Ring<i16>, loud: Size) -> Size? {
 
   var speech = loud
   while @pause_start(speech) >= sound.start {
-    // `speech` moves back from one loud sample to another, and never skips a pause's end.
+    // `speech` moves back from one loud sample to another.
     invariant sound.start <= speech <= loud and not @is_quiet(sound.at(speech))
+
+    // It never skips a pause's end.
     invariant every later in speech + 1..=loud { not @ends_at(sound, later) }
 
     // A loud sample rules out every instant up to a pause's length after it. Looking at the far end
