@@ -82,9 +82,13 @@ pub fn lesson_in(folder: Str) -> List<u8> { read_file_bytes("{folder}/lesson.rec
 
 pub fn without_end_mark(whole: [u8]) -> [u8] { whole[..whole.size - end_mark_size] }
 
+const readme: [u8] = embed "../README.md"
 const demo: [u8] = embed "../demo/aula.txt"
-
 const editor_demo: [u8] = embed "../demo/editor.txt"
+
+test "README.md shows the sessions that its examples record" {
+  expect readme.contains(demo) and readme.contains(editor_demo)
+}
 
 test "the demo takes back a slip, as README.md prints it" with scenarios {
   with_tool(() => {

@@ -29,7 +29,7 @@ pub type Recording {
   samples_removed: Size = 0,
   cuts_failure: io.Error? = none,
 }
-  // It holds a minute, with the room for typing that NOTES.md promises, however long it runs.
+  // It holds a minute, with the room for typing that README.md promises, however long it runs.
   claim @recorder.room()
     == Room { samples: 60 * @rate, keystrokes: 65_536, text: 1_048_576, letters: 2_097_152 }
 
