@@ -3,9 +3,7 @@ must only panic explicitly
 
 import io
 import tasks
-import ./lesson_time { timestamp }
 import ./own_file { OwnFile }
-import ./pcm { Rate }
 import ./recorder { Cut }
 
 // A write is on the disk within a second, as long as the syncs take less than the other half.
@@ -37,9 +35,8 @@ pub fn Files.create(folder: Path) -> Files {
   files
 }
 
-pub fn Files.list_cut(self, session_time: Str, cut: Cut, rate: Rate) {
-  lesson_time = timestamp(cut.instant, rate)
-  @cuts.add("{session_time},{lesson_time},{cut.instant},{cut.samples},{cut.edits}\n")
+pub fn Files.list_cut(self, session_time: Str, cut_time: Str, cut: Cut) {
+  @cuts.add("{session_time},{cut_time},{cut.instant},{cut.samples},{cut.edits}\n")
 }
 
 // Fails if any of the files is longer or shorter than what has been written to it.

@@ -12,10 +12,10 @@ pub const file_trouble = 2
 
 pub fn tell(message: Str) { Log.line(system.unquoted_line(message)) }
 
-pub fn took_back(session_time: Str, cut: Cut, rate: Rate) -> Text {
+pub fn took_back(session_time: Str, cut_time: Str, cut: Cut, rate: Rate) -> Text {
   sound = timestamp(cut.samples, rate)
   edits = cut.edits.with_noun("edit", "edits")
-  "{session_time} took back {sound} and {edits}, to {timestamp(cut.instant, rate)}"
+  "{session_time} took back {sound} and {edits}, to {cut_time}"
 }
 
 pub fn refused(session_time: Str) -> Text {

@@ -224,8 +224,9 @@ fn Recording.retake(edit self) -> Show? {
 
   @cut_count += 1
   @samples_removed += cut.samples
-  @files.list_cut(session_time, cut, @rate) catch cause { @cuts_failure = cause }
-  messages.tell(messages.took_back(session_time, cut, @rate))
+  cut_time = timestamp(cut.instant, @rate)
+  @files.list_cut(session_time, cut_time, cut) catch cause { @cuts_failure = cause }
+  messages.tell(messages.took_back(session_time, cut_time, cut, @rate))
   if not @editor.is_connected { return none }
   cursor = try cut.cursor
   @editor.show(@recorder.text.text(), cursor, @elapsed())
