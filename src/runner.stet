@@ -72,7 +72,8 @@ fn feed(edit events: Session, edit running: Recording) -> u8 {
   0
 }
 
-fn pass_on(event: Event, edit running: Recording) {
+// This is inline for speed. With a frame of its own, each event outgrew the task's piece of stack.
+inline fn pass_on(event: Event, edit running: Recording) {
   if should_stop() { fail Halt.canceled }
 
   // A write to the lesson mustn't be canceled, or the held minute couldn't be saved after it.
